@@ -1,0 +1,64 @@
+// A writer's hand: steady habits, and the natural variation around them.
+import random { Rng }
+import ./habit { Form, Habit }
+
+// A whole passage drifts a little, as a mood does, and each letter in it strays a little more.
+const most_drift = 3
+const most_stray = 3
+
+// The furthest that any letter is from its writer's usual level.
+pub const sway = most_drift + most_stray
+
+pub type Hand { pub readonly usual: Form }
+  claim every habit: Habit { sway <= @usual.level(habit) <= 100 - sway }
+
+// One written character. Its `swell` makes its body a few percent larger or smaller, which is no
+// habit and tells nothing about the writer.
+pub data Mark { letter: u8, form: Form, swell: Int = 0 }
+
+pub fn Hand.new(usual: Form) -> Hand {
+  proved require every habit: Habit { sway <= usual.level(habit) <= 100 - sway }
+
+  Hand { usual }
+}
+
+// The two ends of the writer's normal range.
+pub fn Hand.least(self, habit: Habit) -> Int { @usual.level(habit) - sway }
+pub fn Hand.most(self, habit: Habit) -> Int { @usual.level(habit) + sway }
+
+pub fn Hand.is_normal(self, habit: Habit, mark: Mark) -> Bool {
+  @least(habit) <= mark.form.level(habit) <= @most(habit)
+}
+
+pub spec fn Hand.could_write(self, marks: [Mark]) -> Bool {
+  every mark in marks {
+    every habit: Habit { @is_normal(habit, mark) }
+  }
+}
+
+pub spec fn spells(marks: [Mark], text: [u8]) -> Bool {
+  marks.size == text.size and every i in 0..text.size { marks[i].letter == text[i] }
+}
+
+pub fn Hand.write(self, text: Str, edit rng: Rng) -> List<Mark> {
+  claim spells(result, text.bytes)
+  claim @could_write(result)
+
+  mood = varied(@usual, most_drift, edit rng)
+  var marks = List<Mark>()
+  for letter in text.bytes {
+    form = varied(mood, most_stray, edit rng)
+    marks.push(Mark { letter, form, swell: rng.between(-6, 6) })
+  }
+
+  marks
+}
+
+fn varied(form: Form, most: u8, edit rng: Rng) -> Form {
+  claim every habit: Habit { (result.level(habit) - form.level(habit)).abs() <= most }
+
+  Form.of(habit => form.level(habit) + rng.between(-Int(most), most))
+}
+
+// The words that some marks spell, for anyone who can't see the ink.
+pub fn transcript(marks: [Mark]) -> Text { marks.map(mark => mark.letter).utf8_lossy() }
