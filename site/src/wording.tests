@@ -1,0 +1,24 @@
+test "a game's eight letters never repeat a line" (seed: Int) {
+  var lines = Set<Text>()
+  for round in 0..8 {
+    wording = deal(seed, round)
+    lines.add(wording.note)
+    for afterthought in wording.postscripts { lines.add(afterthought) }
+  }
+
+  expect lines.size == 8 * 6
+}
+
+test "every postscript shows each habit at least twice, so that one look can confirm another" {
+  thin = afterthoughts.filter(
+    text => Habit.all.any(habit => text.bytes.count(letter => habit.shows_in(letter)) < 2)
+  )
+  expect thin == []
+}
+
+test "words are refused if they lack a habit, or use a letter that a note might not have" {
+  expect Afterthought.of("P.S. the light is on.") is not none
+  expect Afterthought.of("P.S. the lamp is on.") is none
+  expect Afterthought.of("P.S. the light is hazy.") is none
+  expect Note.of("Dearest Posy, good night. Silas") is none
+}
