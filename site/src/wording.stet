@@ -9,7 +9,11 @@ pub const postscript_count = 5
 pub const shared_letters = "abcdefghiklmnoprstuvwyPS., "
 
 // The body of a love letter.
-pub type Note = Text where shared_letters.bytes.all(letter => it.bytes.has(letter))
+pub type Note = Text where has_shared_letters(it)
+
+fn has_shared_letters(text: Str) -> Bool {
+  shared_letters.bytes.all(letter => text.bytes.has(letter))
+}
 
 // The words of a postscript. They show every habit, since any of them may be the one that's forged.
 pub type Afterthought = Text where is_fit_to_forge(it)
@@ -24,14 +28,23 @@ pub data Wording { note: Note, postscripts: List<Afterthought> }
 
 // A game deals its letters from the top of two shuffled decks, so that no line comes twice.
 pub fn deal(seed: Int, round: Size) -> Wording {
-  var rng = random.new(seed), note_deck = copy notes, deck = copy afterthoughts
-  rng.shuffle(edit note_deck)
-  rng.shuffle(edit deck)
+  var rng = random.new(seed)
+  note_order = shuffled(notes.size, edit rng)
+  order = shuffled(afterthoughts.size, edit rng)
   first = round * postscript_count
   Wording {
-    note: note_deck[round % note_deck.size],
-    postscripts: List.filled_by(postscript_count, i => deck[(first + i) % deck.size]),
+    note: notes[note_order[round % notes.size]],
+    postscripts: List.filled_by(
+      postscript_count,
+      i => afterthoughts[order[(first + i) % order.size]],
+    ),
   }
+}
+
+fn shuffled(count: Size, edit rng: random.Rng) -> List<Int> {
+  var positions = List.filled_by(count, i => i)
+  rng.shuffle(edit positions)
+  positions
 }
 
 const notes: List<Note> = [

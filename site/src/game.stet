@@ -1,0 +1,134 @@
+// A run of letters against one neighbor. It's won by exposing all six of their habits, and lost by
+// three wrong accusations.
+import json { Json }
+import random
+import ./habit { Habit }
+import ./letter { Letter, Place, betrays, imitates }
+import ./rivals { Neighbor, Rivals }
+import ./wording { postscript_count }
+
+pub const heart_count = 3
+
+pub type Stage = reading | accused(Place) | practising(Habit) | ended
+pub Stage is Json
+
+// The hands and the letters all follow from the seed, so they needn't be kept.
+pub type Game {
+  seed: Int,
+  pub readonly neighbor: Neighbor,
+  pub readonly learned: List<Habit> = [],
+  // A wrong accusation is counted here once its letter has been put away.
+  misses: Int where 0 <= it <= heart_count = 0,
+  pub readonly stage: Stage = :reading,
+}
+  claim Habit.all.all(habit => @learned.count(other => other == habit) <= 1)
+  // No letter is on the table once the forger has nothing left to give them away.
+  claim if @stage is :reading | :accused(_) {
+    not is_every_habit(@learned) and @misses < heart_count
+  }
+  claim if @stage is :ended { is_every_habit(@learned) or @misses == heart_count }
+
+pub Game is Json
+
+pub fn Game.new(seed: Int, neighbor: Neighbor) -> Game { Game { seed, neighbor } }
+
+fn is_every_habit(habits: [Habit]) -> Bool { Habit.all.all(habit => habits.has(habit)) }
+
+pub fn Game.is_won(self) -> Bool { is_every_habit(@learned) }
+
+// How many letters have been put away.
+pub fn Game.round(self) -> Size { @learned.size + @misses }
+
+pub fn Game.hearts(self) -> Int {
+  is_mistaken = @stage is :accused(place) and place != @forged()
+  heart_count - @misses - (if is_mistaken { 1 } else { 0 })
+}
+
+pub fn Game.is_caught(self) -> Bool { @stage == :accused(@forged()) }
+
+// Each kind of choice draws on its own stream of numbers, so that none says anything of another.
+table Choice | stream: Int {
+  hands      | 100
+  forgery    | 200
+  penmanship | 300
+}
+
+pub fn Game.rivals(self) -> Rivals {
+  var rng = random.stream(@seed, Choice.hands.stream)
+  Rivals(@neighbor, edit rng)
+}
+
+fn Game.forged(self) -> Place {
+  var rng = random.stream(@seed, Choice.forgery.stream + @round())
+  rng.below(postscript_count)
+}
+
+// The letter that's on the table, if there is one.
+pub fn Game.letter(self) -> Letter? {
+  claim (result is not none) == (@stage is :reading | :accused(_))
+  claim if result is some(letter) {
+    letter.forged == @forged() and letter.writer == @rivals().writer
+  }
+
+  claim if result is some(letter) { letter.says(wording.deal(@seed, @round())) }
+
+  // The forger imitates every habit that they've been told of, and no other.
+  claim if result is some(letter) {
+    every habit: Habit {
+      forgery = letter.postscripts[letter.forged]
+      if @learned.has(habit) {
+        imitates(forgery, habit, letter.writer)
+      } else {
+        betrays(forgery, habit, letter.writer)
+      }
+    }
+  }
+
+  if @stage is :practising(_) | :ended { return none }
+  var rng = random.stream(@seed, Choice.penmanship.stream + @round())
+  Letter(wording.deal(@seed, @round()), @rivals(), @learned, @forged(), edit rng)
+}
+
+// A letter allows one accusation, which can't be taken back.
+pub fn Game.accuse(edit self, place: Place) {
+  claim if old @stage is :reading {
+    self == Game { ..old self, stage: :accused(place) }
+  } else {
+    self == old self
+  }
+
+  if @stage is :reading { @stage = :accused(place) }
+}
+
+pub fn Game.can_teach(self, habit: Habit) -> Bool { @is_caught() and not @learned.has(habit) }
+
+// The player says which habit gave the forger away, and the forger learns it.
+pub fn Game.teach(edit self, habit: Habit) {
+  claim if old @can_teach(habit) {
+    @learned == old @learned + [habit] and @stage == :practising(habit) and @misses == old @misses
+  } else {
+    self == old self
+  }
+
+  claim @seed == old @seed and @neighbor == old @neighbor
+
+  if not @can_teach(habit) { return }
+  @learned.push(habit)
+  @stage = :practising(habit)
+}
+
+// Goes on from a wrong accusation or from a lesson, to the next letter or the ending.
+pub fn Game.move_on(edit self) {
+  claim @learned == old @learned and @seed == old @seed and @neighbor == old @neighbor
+
+  // It costs nothing beyond the heart that a wrong accusation has already cost.
+  claim @hearts() == old @hearts()
+
+  match @stage {
+    :accused(_) if not @is_caught() => @misses += 1
+    :practising(_) => {}
+    else => return
+  }
+
+  @stage = if is_every_habit(@learned) or @misses == heart_count { :ended } else { :reading }
+}
