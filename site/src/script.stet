@@ -1,0 +1,37 @@
+// Joins letters into words, and words into paragraphs.
+import ./hand { Mark }
+import ./pen { Glyph, low_entry }
+
+// A letter in its word, whose origin is `x` along the baseline. It's mark `index` of its passage.
+pub data Placed { key index: Int, mark: Mark, glyph: Glyph, x: F64 }
+
+// A word is known by the index of its first mark.
+pub data Word { key start: Int, letters: List<Placed>, width: F64 }
+
+// Splits a passage at its line breaks and spaces. The browser then wraps each paragraph's words.
+pub fn paragraphs(marks: [Mark]) -> List<List<Word>> {
+  var found = List<List<Word>>(), words = List<Word>(), start = 0
+  for end in 0..=marks.size {
+    separator = marks.get(end)?.letter else '\n'
+    if separator is not ' ' | '\n' { continue }
+    if start < end { words.push(Word(marks[start..end], start)) }
+    if separator == '\n' { found.push(replace(edit words, [])) }
+    start = end + 1
+  }
+
+  found
+}
+
+fn Word.new(marks: [Mark], start: Int) -> Word {
+  var letters = List<Placed>(), entry = low_entry, reach = 0.0
+  for i, mark in marks {
+    // Each letter has its own lean, so it's shifted until it starts just where the last one ended.
+    x = reach - pen.lean(mark, entry.at.y)
+    glyph = Glyph(mark, entry: entry)
+    entry = glyph.exit
+    reach = x + glyph.exit.at.x
+    letters.push(Placed { index: start + i, mark, glyph, x })
+  }
+
+  Word { start, letters, width: reach }
+}
