@@ -66,8 +66,9 @@ pub table moves(letter: u8) -> List<Move> {
     + [:to(7, 0, 0), :to(7, 12, 90), :to(-9.6, 24, 180), :to(-7.4, 18, 280), :hop(19, 4, 50)]
   'E'  => [:hop(11, 20, 80), :to(-3, 24, 180), :to(-5, 18.6, 270), :to(5, 13.4, 0), :turn(180)]
     + [:to(-8, 6, 270), :to(5.6, 0, 0), :to(7, 4, 50)]
-  'I'  => [:hop(1, 19, 75), :to(5, 23, 0), :to(4, 24, 30), :turn(240), :to(-2, 7, 268)]
-    + [:to(-4.6, 0, 180), :to(-4.4, 4, 95), :hop(13.5, 4, 50)]
+  'I'  => [
+    :hop(1, 21.6, 45), :to(3, 23, 0), :to(6, 23.6, 20), :hop(-4, 23, 270), :to(-0.4, 0.6, 268),
+  ] + [:hop(-5, 0, 25), :to(4, 0.6, 0), :to(5.6, 1, 30), :hop(2, 4, 50)]
   'M'  => [:hop(-1, 2.6, 300), :to(2.4, 0, 10), :to(5.6, 23, 83), :turn(275), :to(4.4, 3, 285)]
     + [:turn(70), :to(6, 23, 78), :foot, :to(3.6, 4, 50)]
   'P'  => [:hop(6, 21, 268), :to(-0.6, 5, 266), :to(-3, 0, 180), :to(-2.6, 2.6, 105)]

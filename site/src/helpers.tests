@@ -1,0 +1,33 @@
+import json
+import test_tabs { BrowserTab, css, open_blank_tab }
+import ./game { Game }
+import ./hand { Mark }
+import ./script
+
+// Opens the page partway through a game.
+pub fn open_game(game: Game) -> BrowserTab {
+  tab = open_blank_tab()
+  tab.visit("/")
+  tab.store(:local, "game", json.encode(game))
+  tab.reload()
+  tab
+}
+
+// The paths that these marks should be drawn as.
+pub fn paths_of(marks: [Mark]) -> List<Text> {
+  words = script.paragraphs(marks).flat_map(words => copy words)
+  words.flat_map(word => word.letters.map(placed => placed.glyph.path()))
+}
+
+// The `d` of each path in a passage. Passages 0 to 4 are the postscripts, and 5 is the note.
+pub fn drawn_passage(tab: BrowserTab, name: Int, marks: [Mark]) -> List<Text> {
+  var drawn = List<Text>()
+  for word in script.paragraphs(marks).flat_map(words => copy words) {
+    for nth in 1..=tab.count(css("#word-{name}-{word.start} path")) {
+      path = css("#word-{name}-{word.start} path:nth-of-type({nth})")
+      drawn.push(tab.attribute(path, "d") else "")
+    }
+  }
+
+  drawn
+}

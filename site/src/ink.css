@@ -1,0 +1,32 @@
+.passage {
+  display: block;
+}
+
+.paragraph {
+  display: flex;
+  flex-wrap: wrap;
+}
+
+svg {
+  position: relative;
+  flex: none;
+  height: 4.6em;
+  max-width: none;
+  overflow: visible;
+}
+
+/* The pen writes each letter in turn, starting after --wait. */
+path {
+  fill: none;
+  stroke: currentColor;
+  stroke-width: 1.7;
+  stroke-linecap: round;
+  stroke-linejoin: round;
+  animation: write 140ms linear calc(var(--wait, 0ms) + var(--turn) * var(--pace, 9ms)) backwards;
+}
+
+@keyframes write {
+  from { stroke-dasharray: 0 1; opacity: 0 }
+  1% { opacity: 1 }
+  to { stroke-dasharray: 1 1 }
+}

@@ -1,0 +1,47 @@
+// Handwriting on the page. Each word is its own drawing, so that lines wrap as text does.
+import ./curve { nib_transform }
+import ./hand { Mark }
+import ./script { Word }
+
+// A word's box, in the alphabet's units, of which ten make an em.
+const above_baseline = 27.0
+const line_height = 46.0
+const word_space = 9.0
+
+// `name` tells this passage's words from the others on the page.
+pub view Passage(marks: [Mark], name: Int) {
+  live paragraphs = script.paragraphs(marks)
+
+  <span class="passage" role="img" aria-label={hand.transcript(marks).replace("\n", " ")}>
+    for i, words in @paragraphs key i {
+      <span class="paragraph">
+        for word in words {
+          <Written word={word} name={name}/>
+        }
+      </span>
+    }
+  </span>
+}
+
+view Written(word: Word, name: Int) {
+  live width = (word.width + word_space).round_to(1)
+
+  // No writer keeps exactly to the line.
+  live bounce = F64(word.letters[0].mark.swell) / 80.0
+
+  <svg
+    id="word-{name}-{word.start}"
+    viewBox="0 {-above_baseline} {@width} {line_height}"
+    style.width="{@width / 10.0}em"
+    style.top="{@bounce}em"
+  >
+    for placed in word.letters {
+      <path
+        d={placed.glyph.path()}
+        transform="translate({placed.x.round_to(2)}) {nib_transform}"
+        pathLength="1"
+        style.--turn={placed.index}
+      />
+    }
+  </svg>
+}
