@@ -29,6 +29,27 @@ body {
   min-height: 100dvh;
 }
 
+.panel {
+  grid-area: panel;
+  display: grid;
+  align-content: start;
+  gap: 0.6rem;
+}
+
+.panel h2 {
+  margin: 0;
+  outline: none;
+  font-size: 1.3rem;
+  font-weight: 400;
+  letter-spacing: 0;
+}
+
+.panel p {
+  margin: 0;
+  color: var(--haze);
+  line-height: 1.35;
+}
+
 .paper {
   position: relative;
   container-type: inline-size;

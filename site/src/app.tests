@@ -1,6 +1,6 @@
 import test_tabs { css, open_tab }
 import ./game { Game }
-import ./helpers { drawn_passage, open_game, paths_of }
+import ./helpers { drawn_passage, letter_of, open_game, paths_of }
 
 with test_tabs
 
@@ -11,7 +11,7 @@ test "a first visit shows a note and five postscripts" {
 
 test "each passage is drawn from its own marks, and can be read aloud" {
   game = Game(11, :pruitt)
-  letter = game.letter() else panic("a new game has a letter")
+  letter = letter_of(game)
   tab = open_game(game)
   expect drawn_passage(tab, 5, letter.note) == paths_of(letter.note)
   for place, marks in letter.postscripts {

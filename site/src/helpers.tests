@@ -2,6 +2,7 @@ import json
 import test_tabs { BrowserTab, css, open_blank_tab }
 import ./game { Game }
 import ./hand { Mark }
+import ./letter { Letter }
 import ./script
 
 // Opens the page partway through a game.
@@ -31,3 +32,14 @@ pub fn drawn_passage(tab: BrowserTab, name: Int, marks: [Mark]) -> List<Text> {
 
   drawn
 }
+
+pub fn letter_of(game: Game) -> Letter { game.letter() else panic("no letter is on the table") }
+
+pub fn postscript(place: Int) -> Text { css(".postscript:nth-of-type({place + 1}) input") }
+
+pub fn accuse(tab: BrowserTab, place: Int) {
+  tab.click(postscript(place))
+  tab.click("Accuse no. {place + 1}")
+}
+
+pub fn hearts(tab: BrowserTab) -> Text { tab.name_of(css(".hearts")) }

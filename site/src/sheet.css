@@ -1,5 +1,10 @@
+form {
+  display: block;
+  max-width: none;
+}
+
 .note {
-  padding: 0 0.5em 0.4em;
+  padding: 0 0.5em 0.3em;
 }
 
 /* The signature. */
@@ -8,7 +13,118 @@
   padding-right: 3em;
 }
 
+fieldset {
+  display: block;
+  min-width: 0;
+  margin: 0;
+  padding: 0;
+  border: 0;
+}
+
 .postscript {
   --wait: 1.3s;
   --pace: 18ms;
+  position: relative;
+  display: grid;
+  grid-template-columns: auto minmax(0, 1fr);
+  align-items: start;
+  gap: 1.1em;
+  padding: 0.1em 0.5em;
+  border-radius: 1em 0.6em 1.2em 0.5em;
+  color: inherit;
+  font-size: inherit;
+  opacity: 1;
+  transition: background-color 150ms, color 400ms;
+}
+
+/* The radio button is unseen, and covers its line. */
+input {
+  position: absolute;
+  inset: 0;
+  z-index: 1;
+  width: 100%;
+  height: 100%;
+  margin: 0;
+  opacity: 0;
+  cursor: pointer;
+}
+
+input:disabled { cursor: default }
+
+.numeral {
+  display: grid;
+  place-items: center;
+  width: 1.6em;
+  height: 1.6em;
+  margin-top: 0.8em;
+  border: 1px solid #6f604966;
+  border-radius: 50%;
+  color: var(--pencil);
+  font-size: 1.25em;
+  line-height: 1;
+}
+
+.postscript:has(:enabled:hover) { background: #d9a84022 }
+.postscript:has(:enabled:checked) { background: #edb94352 }
+.postscript:has(:focus-visible) { outline: 2px solid var(--pencil) }
+
+:checked + .numeral {
+  border-color: transparent;
+  background: var(--red-ink);
+  color: white;
+}
+
+.forged { color: var(--red-ink) }
+.cleared { color: var(--green-ink) }
+.cleared .numeral { background: var(--green-ink) }
+
+.stamp {
+  position: absolute;
+  right: -0.6em;
+  bottom: -0.2em;
+  padding: 0.1em 0.5em;
+  border: 3px double;
+  border-radius: 4px;
+  background: var(--paper);
+  color: inherit;
+  font-size: 1.15em;
+  letter-spacing: 0.14em;
+  text-transform: uppercase;
+  rotate: -7deg;
+  animation: stamp 260ms ease-in;
+}
+
+@keyframes stamp {
+  from { scale: 2.6; opacity: 0 }
+}
+
+footer {
+  display: flex;
+  flex-wrap: nowrap;
+  align-items: center;
+  justify-content: end;
+  gap: 1rem;
+  margin: 0.4rem 0 0;
+  padding: 0.5rem 0.75rem;
+  border: 0;
+  border-radius: 0.6rem;
+}
+
+/* The button follows a marked line down a small screen. */
+footer.ready {
+  position: sticky;
+  bottom: 0.4rem;
+  z-index: 2;
+  background: var(--panel);
+}
+
+footer p {
+  margin: 0;
+  color: var(--haze);
+  font-style: italic;
+}
+
+footer button {
+  flex: none;
+  min-width: 8.5rem;
 }

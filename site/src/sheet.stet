@@ -1,15 +1,55 @@
-// The letter itself, as it arrives at Posy's window.
+// The letter itself, on which the player marks a suspect and accuses it.
+import ./hand { transcript }
 import ./ink { Passage }
-import ./letter { Letter }
+import ./letter { Letter, Place }
+import ./play
 import ./wording { postscript_count }
 
-pub view Sheet(letter: Letter) {
-  <article class="paper" aria-label="The letter">
-    <div class="writing">
-      <div class="note"><Passage marks={letter.note} name={postscript_count}/></div>
-      for place, marks in letter.postscripts key place {
-        <div class="postscript"><Passage marks={marks} name={place}/></div>
-      }
-    </div>
-  </article>
+pub view Sheet(letter: Letter, accused: Place?) {
+  <form on.submit={play.accuse()}>
+    <article class="paper" aria-label="The letter">
+      <div class="writing">
+        <div class="note"><Passage marks={letter.note} name={postscript_count}/></div>
+        <fieldset disabled={accused is not none} aria-label="Postscripts">
+          for place in 0..postscript_count {
+            <Postscript letter={letter} place={place} accused={accused}/>
+          }
+        </fieldset>
+      </div>
+    </article>
+    if accused is none {
+      <footer class.ready={play.suspect is not none}>
+        if play.suspect is some(place) {
+          <p>"Sure? A wrong accusation costs a heart."</p>
+          <button class="primary">"Accuse no. {place + 1}"</button>
+        } else {
+          <p>"Pick the postscript that Silas didn’t write."</p>
+          <button disabled>"Accuse"</button>
+        }
+      </footer>
+    }
+  </form>
+}
+
+// Until there's an accusation, nothing but the handwriting sets the forgery apart.
+view Postscript(letter: Letter, place: Place, accused: Place?) {
+  live is_forged = accused is not none and place == letter.forged
+  live is_cleared = accused == place and place != letter.forged
+
+  <label class="postscript" class.forged={@is_forged} class.cleared={@is_cleared}>
+    <input
+      type="radio"
+      name="suspect"
+      aria-label="No. {place + 1}: {transcript(letter.postscripts[place])}"
+      checked={(accused else play.suspect) == place}
+      on.change={play.mark_suspect(place)}
+    />
+    <span class="numeral" aria-hidden="true">{place + 1}</span>
+    <Passage marks={letter.postscripts[place]} name={place}/>
+    if @is_forged {
+      <strong class="stamp">"Forged"</strong>
+    } else if @is_cleared {
+      <strong class="stamp">"Genuine"</strong>
+    }
+  </label>
 }

@@ -1,0 +1,84 @@
+import test_tabs { css, open_tab }
+import ./game { Game }
+import ./helpers { accuse, hearts, open_game, postscript }
+
+with test_tabs
+
+// The first letter of this game has its forgery at no. 2.
+const start = Game(11, :pruitt)
+
+test "nobody can be accused until a line is marked, and the mark can be moved" {
+  tab = open_game(start)
+  expect tab.is_disabled("Accuse")
+  tab.click(postscript(0))
+  tab.click(postscript(3))
+  expect tab.is_enabled("Accuse no. 4") and not tab.is_checked(postscript(0))
+  expect hearts(tab) == "3 of 3 hearts left"
+}
+
+test "before an accusation, every postscript is dressed alike" {
+  tab = open_game(start)
+  for nth in 1..=5 {
+    expect tab.attribute(css(".postscript:nth-of-type({nth})"), "class")
+      == tab.attribute(css(".postscript:nth-of-type(2)"), "class")
+  }
+
+  expect tab.count(css(".stamp")) == 0
+}
+
+test "a true accusation stamps the forgery and costs nothing" {
+  tab = open_game(start)
+  accuse(tab, 1)
+  expect tab.texts(css("#headline")) == ["Caught! No. 2 is Mrs. Pruitt’s."]
+  expect tab.texts(css(".stamp")) == ["Forged"] and tab.is_visible(css(".forged:nth-of-type(2)"))
+  expect hearts(tab) == "3 of 3 hearts left" and tab.is_disabled(postscript(0))
+  expect tab.is_focused(css("#headline")) and not tab.is_visible("Next letter")
+}
+
+test "a false accusation costs one heart, shows the real forgery, and leads to a fresh letter" {
+  tab = open_game(start)
+  note = tab.name_of(css(".note .passage"))
+  accuse(tab, 4)
+  expect tab.texts(css("#headline")) == ["Oh dear. Silas wrote no. 5."]
+  expect tab.is_visible("Mrs. Pruitt got away with no. 2, and Posy loses heart.")
+  expect tab.texts(css(".stamp")) == ["Forged", "Genuine"]
+  expect hearts(tab) == "2 of 3 hearts left" and tab.count(css(".hearts .lost")) == 1
+
+  tab.click("Next letter")
+  expect tab.name_of(css(".note .passage")) != note
+  expect hearts(tab) == "2 of 3 hearts left" and tab.is_disabled("Accuse")
+  expect not tab.is_checked(postscript(4))
+}
+
+test "the keyboard can mark a line and accuse it" {
+  tab = open_game(start)
+  tab.press_in(postscript(0), "space")
+  tab.press("down")
+  tab.press("enter")
+  expect tab.is_visible("Caught! No. 2 is Mrs. Pruitt’s.")
+}
+
+test "a reload doesn't take back an accusation, even the first of a first visit" {
+  tab = open_tab("/")
+  accuse(tab, 0)
+  before = tab.screen()
+  tab.reload()
+  expect tab.screen() == before
+}
+
+test "a mark is dropped when another tab moves the game on" {
+  tab = open_game(start)
+  other = open_tab("/")
+  tab.click(postscript(2))
+  accuse(other, 0)
+  other.click("Next letter")
+  expect tab.is_disabled("Accuse") and hearts(tab) == "2 of 3 hearts left"
+}
+
+test "the game goes on when the browser can't save it" {
+  tab = open_game(start)
+  tab.set_storage_full(true)
+  accuse(tab, 0)
+  tab.click("Next letter")
+  expect hearts(tab) == "2 of 3 hearts left" and tab.is_disabled("Accuse")
+}
