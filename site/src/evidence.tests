@@ -1,0 +1,67 @@
+import random
+import ./game { Game }
+import ./rivals { Rivals }
+import ./wording { Wording }
+
+const note = "Posy, we all kept a black figure, and so much love. Silas"
+
+fn sample() -> Letter {
+  var rng = random.new(1)
+  wording = Wording {
+    note,
+    postscripts: [
+      "P.S. a light.",
+      "P.S. hit the big bell.",
+      "P.S. a tiny bell.",
+      "P.S. a gift.",
+      "P.S. a fight.",
+    ],
+  }
+
+  Letter(wording, Rivals(:pruitt, edit rng), [], 1, edit rng)
+}
+
+fn sources(clippings: [Clipping]) -> List<(Int, Int)> {
+  clippings.map(clipping => (clipping.passage, clipping.index))
+}
+
+test "the forgery's letters are stacked with their matches from everywhere else" {
+  found = stacks(sample(), 1, :loops)
+  expect found.map(stack => stack.letter).utf8_lossy() == "bhl"
+  expect sources(found[0].questioned) == [(1, 13), (1, 17)]
+  expect sources(found[0].genuine) == [(5, 20), (2, 12)]
+}
+
+test "an innocent line is compared with neither itself nor the forgery" {
+  found = stacks(sample(), 2, :loops)
+  expect found.map(stack => stack.letter).utf8_lossy() == "lb"
+  expect sources(found[1].genuine) == [(5, 20)]
+}
+
+test "there's always something to stack, and only the forger's unlearned habits stand out" (
+  seed: Int,
+  learned: Habit,
+) {
+  var game = Game(seed, :vesper)
+  game.accuse(game.letter()?.forged else panic("a game starts with a letter"))
+  game.teach(learned)
+  game.move_on()
+  source = game.letter() else panic("one lesson doesn't end a game")
+  own = game.rivals().neighbor.usual
+
+  for place in 0..postscript_count {
+    for habit in Habit.all {
+      expected: Finding = if place != source.forged or habit == learned {
+        :normal
+      } else if own.level(habit) < source.writer.usual.level(habit) {
+        :less
+      } else {
+        :more
+      }
+
+      found = stacks(source, place, habit)
+      expect not found.is_empty() and found.all(stack => not stack.genuine.is_empty())
+      expect found.all(stack => stack.finding(habit, source.writer) == expected)
+    }
+  }
+}
