@@ -23,6 +23,17 @@
   --green-ink: #14724f;
 }
 
+/* The look's buttons, tabs and dialogs take the courtyard's colors. */
+.dark {
+  --background: var(--night);
+  --card: var(--panel);
+  --popover: var(--panel);
+  --muted: #33345a;
+  --accent: #33345a;
+  --muted-foreground: var(--haze);
+  --border: var(--edge);
+}
+
 body {
   background: radial-gradient(120rem 60rem at 75% -10%, #3a2d50, var(--night) 70%) var(--night);
   color: var(--moonlight);

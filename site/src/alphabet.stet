@@ -29,8 +29,8 @@ pub table moves(letter: u8) -> List<Move> {
   'c'  => [:hop(6.2, 8.2, 100), :to(-2, 10, 180), :to(-4.2, 4.2, 270), :to(3.8, 0, 0), :join]
   'd'  => [:bowl, :to(0.2, 23, 90), :foot, :join]
   'e'  => [:to(4.6, 8.3, 90), :to(-1.6, 10, 180), :to(-2.8, 4.5, 270), :to(3.4, 0, 0), :join]
-  'f'  => [:tall_loop, :to(0, -7, 270), :to(1.6, -12, 0), :to(1.8, -7, 90), :to(-3.3, 2, 130)]
-    + [:turn(330), :to(2.6, 1.2, 0), :join]
+  'f'  => [:tall_loop, :stem, :to(0, -7, 270), :to(1.6, -12, 0), :to(1.8, -7, 90)]
+    + [:to(-3.3, 2, 130), :turn(330), :to(2.6, 1.2, 0), :join]
   'g'  => [:bowl, :to(0.2, 10, 90), :tail, :join]
   'h'  => [:tall_loop, :stem, :arch, :foot, :join]
   'i'  => [:rise, :dot, :foot, :join]

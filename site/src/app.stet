@@ -1,12 +1,9 @@
-import ./letter { Place }
 import ./play
 import ./score { Score }
 import ./sheet { Sheet }
 import ./verdict { Verdict }
 
 view Page() {
-  live accused: Place? = if play.current.stage is :accused(place) { place } else { none }
-
   <main class="dark">
     <header>
       <h1>"Who Added That " <em>"Postscript?"</em></h1>
@@ -14,9 +11,9 @@ view Page() {
     </header>
     if play.letter is some(letter) {
       <div class="desk">
-        <Sheet key={play.current.round()} letter={letter} accused={@accused}/>
+        <Sheet key={play.current.round()} letter={letter} accused={play.accused}/>
       </div>
-      if @accused is some(accused) {
+      if play.accused is some(accused) {
         <Verdict game={play.current} letter={letter} accused={accused}/>
       }
     }

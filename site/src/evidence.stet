@@ -1,11 +1,7 @@
 // Finds the matching letters to lift out of the page and stack.
 import ./habit { Habit }
 import ./hand { Hand, Mark }
-import ./letter { Letter, Place }
-import ./wording { postscript_count }
-
-// The passages are numbered as the postscripts are, and the note comes after them.
-pub const note_passage = postscript_count
+import ./letter { Letter, Place, note_passage }
 
 // A letter that's lifted out, and where it came from.
 pub data Clipping { passage: Int, index: Int, mark: Mark }

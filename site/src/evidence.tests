@@ -1,7 +1,7 @@
 import random
 import ./game { Game }
 import ./rivals { Rivals }
-import ./wording { Wording }
+import ./wording { Wording, postscript_count }
 
 const note = "Posy, we all kept a black figure, and so much love. Silas"
 

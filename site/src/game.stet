@@ -36,6 +36,8 @@ fn is_every_habit(habits: [Habit]) -> Bool { Habit.all.all(habit => habits.has(h
 
 pub fn Game.is_won(self) -> Bool { is_every_habit(@learned) }
 
+pub fn Game.unlearned(self) -> List<Habit> { Habit.all.filter(habit => not @learned.has(habit)) }
+
 // How many letters have been put away.
 pub fn Game.round(self) -> Size { @learned.size + @misses }
 

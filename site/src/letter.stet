@@ -8,6 +8,9 @@ import ./wording { Wording, postscript_count }
 // A postscript's place on the page, from the top.
 pub type Place = Int where 0 <= it < postscript_count
 
+// The passages are numbered as the postscripts are, and the note comes after them.
+pub const note_passage = postscript_count
+
 pub type Letter {
   pub readonly writer: Hand,
   pub readonly note: List<Mark>,
@@ -74,4 +77,8 @@ pub fn Letter.new(
   }
 
   Letter { writer: rivals.writer, note, postscripts, forged }
+}
+
+pub fn Letter.passage(self, number: Int) -> [Mark] {
+  if number == note_passage { @note } else { @postscripts[number] }
 }

@@ -55,6 +55,13 @@ pub fn Glyph.new(mark: Mark, entry: Course = low_entry) -> Glyph {
 
 pub fn Glyph.path(self) -> Text { curve.path_data(@strokes.map(stroke => stroke.curve)) }
 
+// Just the part of the letter that shows a habit. A loop needs its stem, which closes it.
+pub fn Glyph.path_of(self, habit: Habit) -> Text {
+  part =
+    @strokes.filter(stroke => stroke.habit == habit or (habit == :loops and stroke.habit == :slant))
+  curve.path_data(part.map(stroke => stroke.curve))
+}
+
 type Pen {
   mark: Mark,
   at: Point,

@@ -1,25 +1,60 @@
 // The game in progress. It's saved at every move, so a reload can't take an accusation back.
 import storage
+import ./evidence
 import ./game { Game }
+import ./habit { Habit }
 import ./letter { Place }
 
 fn fresh_seed() -> Int { Random.below(1_000_000_000) }
 
 var first_game = Game(fresh_seed(), :pruitt)
-live saved = storage.slot("game", @first_game, on.outside_change: @suspect = none)
+live saved = storage.slot("game", @first_game, on.outside_change: @focus = Focus {})
 
 pub live current = @saved.value
 pub live letter = @current.letter()
+pub live accused: Place? = if @current.stage is :accused(place) { place } else { none }
+
+// What the player has chosen to look at in this letter. None of it is saved.
+data Focus {
+  suspect: Place? = none,
+  habit: Habit? = none,
+  stacked_letter: u8? = none,
+  is_on_accused: Bool = false,
+}
+
+var focus = Focus {}
 
 // The postscript that the player has marked, but not yet accused.
-pub var suspect: Place? = none
+pub live suspect = @focus.suspect
 
-pub fn mark_suspect(place: Place) { @suspect = place }
+// What's on the light table after an accusation. It starts with a habit that gives the forgery
+// away.
+pub live habit = @focus.habit else @current.unlearned().first() else Habit.slant
+pub live examined = if @focus.is_on_accused { @accused } else { @letter?.forged }
+
+pub live stacks = match (@letter, @accused, @examined) {
+  (some(source), some(_), some(place)) => evidence.stacks(source, place, @habit)
+  else => []
+}
+
+pub live stack =
+  @stacks.first_where(each => each.letter == @focus.stacked_letter) else @stacks.first()
+
+pub fn mark_suspect(place: Place) { @focus.suspect = place }
+
+pub fn look_at(chosen: Habit?) {
+  @focus = Focus { ..@focus, habit: chosen, stacked_letter: none }
+}
+
+pub fn stack_letter(chosen: u8) { @focus.stacked_letter = chosen }
+pub fn examine(place: Place) { @focus.is_on_accused = place == @accused }
 
 pub fn accuse() {
   place = @suspect else return
   @saved.change(game => game.accuse(place))
-  @suspect = none
 }
 
-pub fn move_on() { @saved.change(game => game.move_on()) }
+pub fn move_on() {
+  @saved.change(game => game.move_on())
+  @focus = Focus {}
+}

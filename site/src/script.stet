@@ -13,13 +13,19 @@ pub fn paragraphs(marks: [Mark]) -> List<List<Word>> {
   var found = List<List<Word>>(), words = List<Word>(), start = 0
   for end in 0..=marks.size {
     separator = marks.get(end)?.letter else '\n'
-    if separator is not ' ' | '\n' { continue }
+    if not separator.is_space() { continue }
     if start < end { words.push(Word(marks[start..end], start)) }
     if separator == '\n' { found.push(replace(edit words, [])) }
     start = end + 1
   }
 
   found
+}
+
+// The word that has the mark at this index, as far as that mark.
+pub fn word_up_to(marks: [Mark], index: Int) -> Word {
+  start = (marks[..index].find_last_where(mark => mark.letter.is_space()) else -1) + 1
+  Word(marks[start..index + 1], start)
 }
 
 fn Word.new(marks: [Mark], start: Int) -> Word {

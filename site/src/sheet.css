@@ -80,8 +80,8 @@ input:disabled { cursor: default }
 
 .stamp {
   position: absolute;
-  right: -0.6em;
-  bottom: -0.2em;
+  right: -2.2cqw;
+  bottom: 0.5em;
   padding: 0.1em 0.5em;
   border: 3px double;
   border-radius: 4px;

@@ -1,7 +1,7 @@
 // The letter itself, on which the player marks a suspect and accuses it.
 import ./hand { transcript }
 import ./ink { Passage }
-import ./letter { Letter, Place }
+import ./letter { Letter, Place, note_passage }
 import ./play
 import ./wording { postscript_count }
 
@@ -9,7 +9,7 @@ pub view Sheet(letter: Letter, accused: Place?) {
   <form on.submit={play.accuse()}>
     <article class="paper" aria-label="The letter">
       <div class="writing">
-        <div class="note"><Passage marks={letter.note} name={postscript_count}/></div>
+        <div class="note"><Passage marks={letter.note} name={note_passage}/></div>
         <fieldset disabled={accused is not none} aria-label="Postscripts">
           for place in 0..postscript_count {
             <Postscript letter={letter} place={place} accused={accused}/>

@@ -1,7 +1,11 @@
-// What an accusation came to, and the way on from it.
+// What an accusation came to, the evidence for it, and the way on from it.
+import widgets/tabs
 import ./game { Game }
+import ./habit { Habit }
 import ./letter { Letter, Place }
+import ./light_table { LightTable }
 import ./play
+import ./report
 
 pub view Verdict(game: Game, letter: Letter, accused: Place) {
   <section class="panel" aria-label="Verdict">
@@ -14,9 +18,62 @@ pub view Verdict(game: Game, letter: Letter, accused: Place) {
     </h2>
     if not game.is_caught() {
       <p>"{game.neighbor.called} got away with no. {letter.forged + 1}, and Posy loses heart."</p>
+    }
+    <tabs.Tabs
+      id="habits"
+      aria-label="Habit"
+      items={Habit.all}
+      selected={play.habit}
+      on.select={play.look_at(value)}
+    >
+      view label(habit) { {habit.title} }
+    </tabs.Tabs>
+    <tabs.Panel id="habits"><Evidence letter={letter} accused={accused}/></tabs.Panel>
+    if not game.is_caught() {
       <button class="primary" on.click={play.move_on()}>
         if game.hearts() == 0 { "See how it ends" } else { "Next letter" }
       </button>
     }
   </section>
+}
+
+view Evidence(letter: Letter, accused: Place) {
+  place = play.examined else return
+  stack = play.stack else return
+
+  <div class="evidence">
+    <LightTable
+      key={(place, play.habit, stack.letter)}
+      source={letter}
+      place={place}
+      habit={play.habit}
+      stack={stack}
+    />
+    <p class="remark" role="status">
+      "No. {place + 1} {report.remark(play.habit, stack.finding(play.habit, letter.writer))}"
+    </p>
+    <div class="choices">
+      <div class="segmented" role="group" aria-label="Letter to stack">
+        for other in play.stacks {
+          <button
+            aria-label="Stack each {Char(other.letter)}"
+            aria-pressed={other.letter == stack.letter}
+            on.click={play.stack_letter(other.letter)}
+          >
+            <i>{Char(other.letter)}</i>
+          </button>
+        }
+      </div>
+      if accused != letter.forged {
+        <div class="segmented" role="group" aria-label="Line to examine">
+          <button aria-pressed={place != accused} on.click={play.examine(letter.forged)}>
+            "Forgery"
+          </button>
+          <button aria-pressed={place == accused} on.click={play.examine(accused)}>
+            "Your pick"
+          </button>
+        </div>
+      }
+    </div>
+  </div>
 }

@@ -1,0 +1,46 @@
+// Lines up lifted letters on one spot, and magnifies them to fill a frame.
+import ./curve { Point }
+import ./evidence { Clipping }
+import ./habit { Habit }
+import ./letter { Letter }
+import ./pen { Glyph }
+import ./script
+
+// A lifted letter, just as it was drawn on the page. Its `anchor` is the x that it's lined up by.
+pub data Specimen { clipping: Clipping, glyph: Glyph, anchor: F64 }
+
+pub fn Specimen.new(source: Letter, clipping: Clipping, habit: Habit) -> Specimen {
+  word = script.word_up_to(source.passage(clipping.passage), clipping.index)
+  placed = word.letters.last() else panic("a word has a letter")
+
+  // Joins are lined up where they begin, so that their ends show how long they are.
+  join = placed.glyph.strokes.first_where(stroke => habit == :joins and stroke.habit == habit)
+  Specimen { clipping, glyph: placed.glyph, anchor: join?.curve.from.x else 0.0 }
+}
+
+// How to draw a pile so that it's centered on the origin: magnify it, and then shift it by (x, y).
+pub data Frame { zoom: F64, x: F64, y: F64 }
+
+const most_zoom = 6.5
+
+pub fn Frame.around(specimens: [Specimen], width: F64, height: F64) -> Frame {
+  points = specimens.flat_map(
+    specimen => specimen.glyph.strokes
+      .flat_map(stroke => [stroke.curve.from, stroke.curve.to])
+      .map(point => point - Point { x: specimen.anchor, y: 0 })
+  )
+  (left, right) = extent(points.map(point => point.x))
+  (bottom, top) = extent(points.map(point => point.y))
+  zoom = min(most_zoom, min(width / (right - left), height / (top - bottom)))
+  Frame { zoom, x: -zoom * (left + right) / 2, y: zoom * (top + bottom) / 2 }
+}
+
+fn extent(values: [F64]) -> (F64, F64) {
+  var least = F64.infinity(), most = -F64.infinity()
+  for value in values {
+    least = min(least, value)
+    most = max(most, value)
+  }
+
+  (least, most)
+}

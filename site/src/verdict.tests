@@ -1,0 +1,89 @@
+import test_tabs { BrowserTab, css }
+import ./game { Game }
+import ./hand { Mark }
+import ./helpers { accuse, letter_of, open_game, paths_of }
+
+with test_tabs
+
+// No. 2 is forged, and reads "P.S. the lilies are guilty of nothing."
+const start = Game(11, :pruitt)
+
+fn attributes(tab: BrowserTab, parent: Str, child: Str, name: Str) -> List<Text> {
+  var found = List<Text>()
+  for nth in 1..=tab.count(css("{parent} > *")) {
+    found.push(tab.attribute(css("{parent} > :nth-child({nth}){child}"), name) else "")
+  }
+
+  found
+}
+
+// How each use of one letter was drawn in a passage.
+fn drawings(marks: [Mark], letter: u8) -> List<Text> {
+  paths = paths_of(marks)
+  var found = List<Text>()
+  for i, mark in marks.filter(each => not each.letter.is_space()) {
+    if mark.letter == letter { found.push(paths[i]) }
+  }
+
+  found
+}
+
+test "the stacked letters are the very ones on the page" {
+  source = letter_of(start)
+  tab = open_game(start)
+  accuse(tab, 1)
+  tab.click("Loops")
+  expect tab.texts(css("#piles text")) == ["Silas × 13", "No. 2 × 3", "stacked"]
+
+  genuine = [5, 0, 2, 3, 4].flat_map(passage => drawings(source.passage(passage), 'l'))
+  for pile in [".apart", ".together"] {
+    expect attributes(tab, ".genuine {pile}", " .whole", "d") == genuine
+    expect attributes(tab, ".questioned {pile}", " .whole", "d")
+      == drawings(source.postscripts[1], 'l')
+  }
+}
+
+test "the gauge and its figures give Silas's range and the forgery's measures" {
+  source = letter_of(start)
+  levels = source.postscripts[1].filter(mark => mark.letter == 'l').map(mark => mark.form.loops)
+  expect (source.writer.usual.loops, levels) == (32, [66, 66, 70])
+
+  tab = open_game(start)
+  accuse(tab, 1)
+  tab.click("Loops")
+
+  // A loop is 0.4 mm wide at level 0, and each level adds 0.036 mm.
+  expect tab.texts(css(".figures span")) == ["Silas’s range: 1.3 to 1.8 mm", "No. 2: 2.8 to 2.9 mm"]
+  expect tab.texts(css(".remark")) == ["No. 2 has fatter loops than Silas ever makes."]
+  expect attributes(tab, ".gauge g.questioned", "", "x1") == ["66", "66", "70"]
+  expect tab.count(css(".gauge g.genuine line")) == 13
+  expect tab.attribute(css(".gauge rect"), "x") == "25.5"
+  expect tab.attribute(css(".gauge rect"), "width") == "13"
+}
+
+test "another of the line's letters can be stacked, until the habit changes" {
+  tab = open_game(start)
+  accuse(tab, 1)
+  tab.click("Loops")
+  expect tab.texts(css(".choices button")) == ["l", "h", "f"]
+  tab.click("Stack each h")
+  expect tab.name_of(css("#piles")) == "Each h of no. 2, stacked on Silas’s"
+  tab.click("Slant")
+  expect tab.name_of(css("#piles")) == "Each l of no. 2, stacked on Silas’s"
+  expect tab.texts(css(".remark")) == ["No. 2 leans further back than Silas ever does."]
+}
+
+test "after a mistake, both the forgery and the innocent line can be examined" {
+  tab = open_game(start)
+  accuse(tab, 3)
+  tab.click("Loops")
+  tab.click("Stack each f")
+  expect tab.texts(css(".remark")) == ["No. 2 has fatter loops than Silas ever makes."]
+
+  // No. 4 reads "P.S. shut your blinds, it is getting late.", which has no f.
+  tab.click("Your pick")
+  expect tab.texts(css(".remark")) == ["No. 4 has loops just like Silas’s."]
+  expect tab.texts(css("#piles text")) == ["Silas × 11", "No. 4 × 2", "stacked"]
+  tab.click("Forgery")
+  expect tab.name_of(css("#piles")) == "Each f of no. 2, stacked on Silas’s"
+}
