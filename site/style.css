@@ -40,6 +40,8 @@ body {
   min-height: 100dvh;
 }
 
+.desk { grid-area: desk }
+
 .panel {
   grid-area: panel;
   display: grid;

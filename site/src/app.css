@@ -11,7 +11,6 @@ main {
 }
 
 header { grid-area: header }
-.desk { grid-area: desk }
 
 h1 {
   margin: 0;

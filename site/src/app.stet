@@ -1,4 +1,5 @@
 import ./play
+import ./practice { Practice }
 import ./score { Score }
 import ./sheet { Sheet }
 import ./verdict { Verdict }
@@ -16,6 +17,8 @@ view Page() {
       if play.accused is some(accused) {
         <Verdict game={play.current} letter={letter} accused={accused}/>
       }
+    } else if play.current.stage is :practising(habit) {
+      <Practice game={play.current} habit={habit}/>
     }
   </main>
 }

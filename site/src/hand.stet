@@ -30,6 +30,15 @@ pub fn Hand.is_normal(self, habit: Habit, mark: Mark) -> Bool {
   @least(habit) <= mark.form.level(habit) <= @most(habit)
 }
 
+// This hand, with one habit moved part of the way toward another hand's.
+pub fn Hand.borrowing(self, habit: Habit, other: Hand, percent: Int) -> Hand {
+  require 0 <= percent <= 100
+
+  level = (@usual.level(habit) * (100 - percent) + other.usual.level(habit) * percent) / 100
+  usual = @usual
+  Hand(Form.of(each => if each == habit { level } else { usual.level(each) }))
+}
+
 pub spec fn Hand.could_write(self, marks: [Mark]) -> Bool {
   every mark in marks {
     every habit: Habit { @is_normal(habit, mark) }

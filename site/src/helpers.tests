@@ -1,6 +1,7 @@
 import json
 import test_tabs { BrowserTab, css, open_blank_tab }
 import ./game { Game }
+import ./habit { Habit }
 import ./hand { Mark }
 import ./letter { Letter }
 import ./script
@@ -43,3 +44,15 @@ pub fn accuse(tab: BrowserTab, place: Int) {
 }
 
 pub fn hearts(tab: BrowserTab) -> Text { tab.name_of(css(".hearts")) }
+
+// A game in which the forger has been caught once for each of these habits.
+pub fn after_lessons(start: Game, habits: [Habit]) -> Game {
+  var game = copy start
+  for habit in habits {
+    game.accuse(letter_of(game).forged)
+    game.teach(habit)
+    game.move_on()
+  }
+
+  game
+}

@@ -54,6 +54,8 @@ pub fn accuse() {
   @saved.change(game => game.accuse(place))
 }
 
+pub fn teach(named: Habit) { @saved.change(game => game.teach(named)) }
+
 pub fn move_on() {
   @saved.change(game => game.move_on())
   @focus = Focus {}

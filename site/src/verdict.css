@@ -32,3 +32,5 @@
   min-width: 1.9rem;
   padding-inline: 0.5rem;
 }
+
+.copied { text-decoration: line-through }

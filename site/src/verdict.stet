@@ -16,7 +16,11 @@ pub view Verdict(game: Game, letter: Letter, accused: Place) {
         "Oh dear. Silas wrote no. {accused + 1}."
       }
     </h2>
-    if not game.is_caught() {
+    if game.is_caught() {
+      <p>
+        "What gave it away? Whichever habit you name, {game.neighbor.called} will learn to copy."
+      </p>
+    } else {
       <p>"{game.neighbor.called} got away with no. {letter.forged + 1}, and Posy loses heart."</p>
     }
     <tabs.Tabs
@@ -26,10 +30,18 @@ pub view Verdict(game: Game, letter: Letter, accused: Place) {
       selected={play.habit}
       on.select={play.look_at(value)}
     >
-      view label(habit) { {habit.title} }
+      view label(habit) {
+        <span class.copied={game.learned.has(habit)}>{habit.title}</span>
+      }
     </tabs.Tabs>
     <tabs.Panel id="habits"><Evidence letter={letter} accused={accused}/></tabs.Panel>
-    if not game.is_caught() {
+    if game.can_teach(play.habit) {
+      <button class="primary" on.click={play.teach(play.habit)}>
+        "“It was the {play.habit.name}!”"
+      </button>
+    } else if game.is_caught() {
+      <button disabled>"Already copied. Name another habit."</button>
+    } else {
       <button class="primary" on.click={play.move_on()}>
         if game.hearts() == 0 { "See how it ends" } else { "Next letter" }
       </button>
