@@ -30,6 +30,7 @@
   --popover: var(--panel);
   --muted: #33345a;
   --accent: #33345a;
+  --secondary: #33345a;
   --muted-foreground: var(--haze);
   --border: var(--edge);
 }
@@ -80,8 +81,18 @@ body {
 
 /* Handwriting is measured in ems, of which a small letter is one high. */
 .writing {
-  font-size: clamp(10.5px, min(1.7cqw, 1.66vh), 17px);
+  font-size: clamp(10.5px, min(1.62cqw, 1.62vh), 17px);
   padding: 1.8em max(0.75rem, 4cqw);
+}
+
+.note {
+  padding: 0 0.5em 0.3em;
+}
+
+/* The signature. */
+.note .paragraph:last-child {
+  justify-content: end;
+  padding-right: 3em;
 }
 
 @media (prefers-reduced-motion: reduce) {

@@ -1,3 +1,4 @@
+import ./ending { Ending }
 import ./play
 import ./practice { Practice }
 import ./score { Score }
@@ -12,13 +13,19 @@ view Page() {
     </header>
     if play.letter is some(letter) {
       <div class="desk">
-        <Sheet key={play.current.round()} letter={letter} accused={play.accused}/>
+        <Sheet
+          key={(play.current.seed, play.current.round())}
+          letter={letter}
+          accused={play.accused}
+        />
       </div>
       if play.accused is some(accused) {
         <Verdict game={play.current} letter={letter} accused={accused}/>
       }
     } else if play.current.stage is :practising(habit) {
       <Practice game={play.current} habit={habit}/>
+    } else {
+      <Ending game={play.current}/>
     }
   </main>
 }

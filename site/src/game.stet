@@ -14,7 +14,7 @@ pub Stage is Json
 
 // The hands and the letters all follow from the seed, so they needn't be kept.
 pub type Game {
-  seed: Int,
+  pub readonly seed: Int,
   pub readonly neighbor: Neighbor,
   pub readonly learned: List<Habit> = [],
   // A wrong accusation is counted here once its letter has been put away.

@@ -4,6 +4,7 @@ import ./evidence
 import ./game { Game }
 import ./habit { Habit }
 import ./letter { Place }
+import ./rivals { Neighbor }
 
 fn fresh_seed() -> Int { Random.below(1_000_000_000) }
 
@@ -58,5 +59,10 @@ pub fn teach(named: Habit) { @saved.change(game => game.teach(named)) }
 
 pub fn move_on() {
   @saved.change(game => game.move_on())
+  @focus = Focus {}
+}
+
+pub fn start(neighbor: Neighbor) {
+  @saved.set(Game(fresh_seed(), neighbor))
   @focus = Focus {}
 }

@@ -10,10 +10,10 @@ pub const clearance = 8
 type Gap = Int where 2 * sway + clearance <= it <= 40
 
 // The gap is how far each of a neighbor's own habits is from the true writer's.
-pub table Neighbor | called: Str     | skill: Str  | gap: Gap {
-  pruitt           | "Mrs. Pruitt"   | "a dabbler" | 36
-  finch            | "Mr. Finch"     | "a clerk"   | 27
-  vesper           | "Madame Vesper" | "an artist" | 20
+pub table Neighbor | called: Str     | gap: Gap {
+  pruitt           | "Mrs. Pruitt"   | 36
+  finch            | "Mr. Finch"     | 27
+  vesper           | "Madame Vesper" | 20
 }
 
 pub Neighbor is Json

@@ -2,6 +2,7 @@
 import icons { Icon }
 import ./game { Game, heart_count }
 import ./habit { Habit }
+import ./new_game { NewGameButton }
 
 pub view Score(game: Game) {
   <div class="score">
@@ -13,5 +14,6 @@ pub view Score(game: Game) {
         </span>
       }
     </span>
+    <NewGameButton/>
   </div>
 }

@@ -3,16 +3,6 @@ form {
   max-width: none;
 }
 
-.note {
-  padding: 0 0.5em 0.3em;
-}
-
-/* The signature. */
-.note :global(.paragraph:last-child) {
-  justify-content: end;
-  padding-right: 3em;
-}
-
 fieldset {
   display: block;
   min-width: 0;

@@ -1,0 +1,15 @@
+.panel .summary { color: var(--moonlight) }
+
+.note,
+.last-word {
+  --pace: 16ms;
+  font-size: 1.25em;
+}
+
+.last-word {
+  --wait: 3s;
+  padding: 1em 0.5em;
+}
+
+.confession,
+.last-word { color: var(--red-ink) }

@@ -1,0 +1,43 @@
+// How a game turned out, and the way into another.
+import ./farewell { Farewell }
+import ./game { Game, heart_count }
+import ./habit { Habit }
+import ./ink { Passage }
+import ./new_game { Neighbors }
+
+pub view Ending(game: Game) {
+  live farewell = Farewell(game)
+  live mistakes = heart_count - game.hearts()
+
+  <section class="panel" aria-label="The end">
+    <h2 id="headline" tabindex="-1" autofocus>
+      if game.is_won() {
+        "{game.neighbor.called} confesses."
+      } else {
+        "Posy has closed her shutters."
+      }
+    </h2>
+    <p class="summary">
+      if not game.is_won() {
+        "{game.neighbor.called} wins, with {game.learned.size} of {Habit.all.size} habits exposed."
+      } else if @mistakes == 0 {
+        "You exposed every habit, and never once doubted Silas. The wedding is in June."
+      } else {
+        "You exposed every habit, with {@mistakes.with_noun("wrong accusation", "wrong accusations")}. "
+        "Silas forgives you."
+      }
+    </p>
+    <p>"There’s always another neighbor. Who’s next?"</p>
+    <Neighbors on.start={}/>
+  </section>
+  <article class="desk" aria-label="The last letter">
+    <div class="paper">
+      <div class="writing">
+        <div class="note" class.confession={game.is_won()}>
+          <Passage marks={@farewell.note} name={1}/>
+        </div>
+        <div class="last-word"><Passage marks={@farewell.postscript} name={0}/></div>
+      </div>
+    </div>
+  </article>
+}

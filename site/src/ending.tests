@@ -1,0 +1,70 @@
+import test_tabs { css }
+import ./game { Game }
+import ./habit { Habit }
+import ./helpers { accuse, after_lessons, hearts, letter_of, open_game, postscript }
+
+with test_tabs
+
+const start = Game(11, :finch)
+
+test "a whole game can be won, with one mistake on the way" {
+  set_time_limit(120s)
+  var game = copy start
+  tab = open_game(game)
+  accuse(tab, 0)
+  tab.click("Next letter")
+  game.accuse(0)
+  game.move_on()
+
+  for habit in Habit.all.reversed() {
+    accuse(tab, letter_of(game).forged)
+    tab.click(habit.title)
+    tab.click("“It was the {habit.name}!”")
+    tab.click(if habit == :slant { "See how it ends" } else { "Next letter" })
+    game = after_lessons(game, [habit])
+  }
+
+  expect tab.texts(css("#headline")) == ["Mr. Finch confesses."]
+  expect tab.texts(css(".summary"))
+    == ["You exposed every habit, with 1 wrong accusation. Silas forgives you."]
+  expect tab.name_of(css(".note .passage")).ends_with("Yours, a neighbor")
+}
+
+test "a game without a mistake says so" {
+  tab = open_game(after_lessons(start, Habit.all))
+  expect tab.has_text(css(".summary"), "never once doubted Silas")
+}
+
+test "three mistakes lose, and a new game starts afresh" {
+  var game = after_lessons(start, [:dots, :joins])
+  tab = open_game(game)
+  for way_on in ["Next letter", "Next letter", "See how it ends"] {
+    innocent = (letter_of(game).forged + 1) % 5
+    accuse(tab, innocent)
+    tab.click(way_on)
+    game.accuse(innocent)
+    game.move_on()
+  }
+
+  expect tab.texts(css("#headline")) == ["Posy has closed her shutters."]
+  expect tab.texts(css(".summary")) == ["Mr. Finch wins, with 2 of 6 habits exposed."]
+  expect hearts(tab) == "0 of 3 hearts left"
+
+  tab.click("Play against Madame Vesper")
+  expect hearts(tab) == "3 of 3 hearts left" and tab.is_visible("0 of 6 habits exposed")
+  accuse(tab, 0)
+  expect tab.has_text(css(".panel"), "Madame Vesper")
+}
+
+test "New game can be canceled, and otherwise drops the marked line with the game" {
+  tab = open_game(after_lessons(start, [:dots]))
+  tab.click(postscript(2))
+  tab.click("New game")
+  tab.press("escape")
+  expect tab.is_visible("1 of 6 habits exposed") and tab.is_enabled("Accuse no. 3")
+
+  tab.click("New game")
+  tab.click("Play against Mrs. Pruitt")
+  expect tab.is_visible("0 of 6 habits exposed") and tab.is_disabled("Accuse")
+  expect not tab.is_visible("Cancel")
+}
