@@ -1,4 +1,5 @@
 import ./ending { Ending }
+import ./notebook { Notebook }
 import ./play
 import ./practice { Practice }
 import ./score { Score }
@@ -21,6 +22,8 @@ view Page() {
       </div>
       if play.accused is some(accused) {
         <Verdict game={play.current} letter={letter} accused={accused}/>
+      } else {
+        <Notebook game={play.current} writer={letter.writer}/>
       }
     } else if play.current.stage is :practising(habit) {
       <Practice game={play.current} habit={habit}/>

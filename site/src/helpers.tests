@@ -25,8 +25,8 @@ pub fn paths_of(marks: [Mark]) -> List<Text> {
 pub fn drawn_passage(tab: BrowserTab, name: Int, marks: [Mark]) -> List<Text> {
   var drawn = List<Text>()
   for word in script.paragraphs(marks).flat_map(words => copy words) {
-    for nth in 1..=tab.count(css("#word-{name}-{word.start} path")) {
-      path = css("#word-{name}-{word.start} path:nth-of-type({nth})")
+    for nth in 1..=tab.count(css("#word-{name}-{word.start} .ink")) {
+      path = css("#word-{name}-{word.start} .ink:nth-of-type({nth})")
       drawn.push(tab.attribute(path, "d") else "")
     }
   }

@@ -15,13 +15,19 @@ svg {
   overflow: visible;
 }
 
-/* The pen writes each letter in turn, starting after --wait. */
 path {
   fill: none;
   stroke: currentColor;
   stroke-width: 1.7;
   stroke-linecap: round;
   stroke-linejoin: round;
+}
+
+.faded .ink { stroke-opacity: var(--faded, 0.33) }
+.lit { stroke-width: 2.1 }
+
+/* The pen writes each letter in turn, starting after --wait. */
+.ink {
   animation: write 140ms linear calc(var(--wait, 0ms) + var(--turn) * var(--pace, 9ms)) backwards;
 }
 

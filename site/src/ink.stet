@@ -1,29 +1,40 @@
 // Handwriting on the page. Each word is its own drawing, so that lines wrap as text does.
 import ./curve { nib_transform }
+import ./habit { Habit }
 import ./hand { Mark }
-import ./script { Word }
+import ./script { Placed, Word }
 
 // A word's box, in the alphabet's units, of which ten make an em.
 const above_baseline = 27.0
 const line_height = 46.0
 const word_space = 9.0
 
+// Picks out the part of certain letters that shows a habit, and fades the rest of the ink.
+pub data Spotlight { habit: Habit, letters: List<u8> }
+
+pub fn Spotlight.on(habit: Habit) -> Spotlight { Spotlight { habit, letters: habit.letters.bytes } }
+
 // `name` tells this passage's words from the others on the page.
-pub view Passage(marks: [Mark], name: Int) {
+pub view Passage(marks: [Mark], name: Int, spotlight: Spotlight? = none) {
   live paragraphs = script.paragraphs(marks)
 
-  <span class="passage" role="img" aria-label={hand.transcript(marks).replace("\n", " ")}>
+  <span
+    class="passage"
+    class.faded={spotlight is not none}
+    role="img"
+    aria-label={hand.transcript(marks).replace("\n", " ")}
+  >
     for i, words in @paragraphs key i {
       <span class="paragraph">
         for word in words {
-          <Written word={word} name={name}/>
+          <Written word={word} name={name} spotlight={spotlight}/>
         }
       </span>
     }
   </span>
 }
 
-view Written(word: Word, name: Int) {
+view Written(word: Word, name: Int, spotlight: Spotlight?) {
   live width = (word.width + word_space).round_to(1)
 
   // No writer keeps exactly to the line.
@@ -37,11 +48,19 @@ view Written(word: Word, name: Int) {
   >
     for placed in word.letters {
       <path
+        class="ink"
         d={placed.glyph.path()}
-        transform="translate({placed.x.round_to(2)}) {nib_transform}"
+        transform={placement(placed)}
         pathLength="1"
         style.--turn={placed.index}
       />
     }
+    if spotlight is some(light) {
+      for placed in word.letters if light.letters.has(placed.mark.letter) {
+        <path class="lit" d={placed.glyph.path_of(light.habit)} transform={placement(placed)}/>
+      }
+    }
   </svg>
 }
+
+fn placement(placed: Placed) -> Text { "translate({placed.x.round_to(2)}) {nib_transform}" }

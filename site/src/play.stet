@@ -28,6 +28,9 @@ var focus = Focus {}
 // The postscript that the player has marked, but not yet accused.
 pub live suspect = @focus.suspect
 
+// The habit that the player has picked out to study, if any.
+pub live studied = @focus.habit
+
 // What's on the light table after an accusation. It starts with a habit that gives the forgery
 // away.
 pub live habit = @focus.habit else @current.unlearned().first() else Habit.slant

@@ -3,6 +3,8 @@ form {
   max-width: none;
 }
 
+.judged { --faded: 0.5 }
+
 fieldset {
   display: block;
   min-width: 0;

@@ -1,6 +1,6 @@
 // The letter itself, on which the player marks a suspect and accuses it.
 import ./hand { transcript }
-import ./ink { Passage }
+import ./ink { Passage, Spotlight }
 import ./letter { Letter, Place, note_passage }
 import ./play
 import ./wording { postscript_count }
@@ -8,8 +8,10 @@ import ./wording { postscript_count }
 pub view Sheet(letter: Letter, accused: Place?) {
   <form on.submit={play.accuse()}>
     <article class="paper" aria-label="The letter">
-      <div class="writing">
-        <div class="note"><Passage marks={letter.note} name={note_passage}/></div>
+      <div class="writing" class.judged={accused is not none}>
+        <div class="note">
+          <Passage marks={letter.note} name={note_passage} spotlight={spotlight_for(note_passage)}/>
+        </div>
         <fieldset disabled={accused is not none} aria-label="Postscripts">
           for place in 0..postscript_count {
             <Postscript letter={letter} place={place} accused={accused}/>
@@ -45,11 +47,19 @@ view Postscript(letter: Letter, place: Place, accused: Place?) {
       on.change={play.mark_suspect(place)}
     />
     <span class="numeral" aria-hidden="true">{place + 1}</span>
-    <Passage marks={letter.postscripts[place]} name={place}/>
+    <Passage marks={letter.postscripts[place]} name={place} spotlight={spotlight_for(place)}/>
     if @is_forged {
       <strong class="stamp">"Forged"</strong>
     } else if @is_cleared {
       <strong class="stamp">"Genuine"</strong>
     }
   </label>
+}
+
+// Before an accusation the light falls on the habit being studied, and afterward on the letters
+// that were lifted out of this passage.
+fn spotlight_for(passage: Int) -> Spotlight? {
+  stack = play.stack else return Spotlight.on(try play.studied)
+  was_lifted = (stack.genuine + stack.questioned).any(clipping => clipping.passage == passage)
+  Spotlight { habit: play.habit, letters: if was_lifted { [stack.letter] } else { [] } }
 }

@@ -1,0 +1,54 @@
+import test_tabs { BrowserTab, css }
+import ./game { Game }
+import ./helpers { accuse, after_lessons, drawn_passage, open_game, paths_of }
+
+with test_tabs
+
+// The postscripts of this game's first letter are:
+//   1. P.S. your plum tart is still fighting me.
+//   2. P.S. the lilies are guilty of nothing. (forged)
+//   3. P.S. your singing frightens the cat.
+//   4. P.S. shut your blinds, it is getting late.
+//   5. P.S. a thirty night trial might be wise.
+const start = Game(11, :pruitt)
+
+fn lit_counts(tab: BrowserTab) -> List<Int> {
+  List.filled_by(5, place => tab.count(css(".postscript:nth-of-type({place + 1}) .lit")))
+}
+
+test "picking a habit lights its letters in every line, and picking it again puts the light out" {
+  tab = open_game(start)
+  expect lit_counts(tab) == [0, 0, 0, 0, 0]
+  tab.click("Crossbars")
+  expect lit_counts(tab) == [4, 3, 3, 5, 5]
+  expect tab.texts(css(".hint")) == ["How long is the bar across each t?"]
+  tab.click("Tails")
+  expect lit_counts(tab) == [3, 3, 4, 3, 3]
+  tab.click("Tails")
+  expect lit_counts(tab) == [0, 0, 0, 0, 0] and tab.count(css(".postscript .faded")) == 0
+}
+
+test "the light table opens on the habit being studied, and lights the letters that it lifted" {
+  tab = open_game(start)
+  tab.click("Dots")
+  accuse(tab, 3)
+  expect tab.name_of(css("#piles")) == "Each i of no. 2, stacked on Silas’s"
+  expect lit_counts(tab) == [4, 4, 3, 4, 5]
+  tab.click("Your pick")
+  expect lit_counts(tab) == [4, 0, 3, 4, 5]
+  tab.click("Next letter")
+  expect lit_counts(tab) == [0, 0, 0, 0, 0] and tab.is_focused(css("#headline"))
+}
+
+test "the cards are in Silas's usual hand, and say which habits have been copied" {
+  tab = open_game(after_lessons(start, [:tails, :slant]))
+  expect tab.texts(css("#headline")) == ["Letter 3 has crossed the courtyard."]
+  expect tab.has_text(css(".story"), "now copies 2 of Silas’s 6 habits")
+  expect tab.texts(css(".copied .title")) == ["Slant", "Tails"]
+  tab.click("Tails, copied")
+  expect tab.texts(css(".hint")) == ["No use looking. Mrs. Pruitt has mastered the tails."]
+
+  usual = start.rivals().writer.usual
+  bell = "bell".bytes.map(letter => Mark { letter, form: usual })
+  expect drawn_passage(tab, 7, bell) == paths_of(bell)
+}
