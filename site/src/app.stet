@@ -1,3 +1,4 @@
+import ./courtyard { Courtyard }
 import ./ending { Ending }
 import ./notebook { Notebook }
 import ./play
@@ -11,6 +12,7 @@ view Page() {
     <header>
       <h1>"Who Added That " <em>"Postscript?"</em></h1>
       <Score game={play.current}/>
+      <Courtyard game={play.current}/>
     </header>
     if play.letter is some(letter) {
       <div class="desk">
