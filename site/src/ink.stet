@@ -1,4 +1,5 @@
 // Handwriting on the page. Each word is its own drawing, so that lines wrap as text does.
+import page
 import ./curve { nib_transform }
 import ./habit { Habit }
 import ./hand { Mark }
@@ -64,3 +65,13 @@ view Written(word: Word, name: Int, spotlight: Spotlight?) {
 }
 
 fn placement(placed: Placed) -> Text { "translate({placed.x.round_to(2)}) {nib_transform}" }
+
+// A spot in the window, and how many pixels one of the alphabet's units covers there.
+pub data Spot { x: F64, y: F64, scale: F64 }
+
+// Finds the spot that's this far along a word's baseline.
+pub fn locate(name: Int, word_start: Int, along: F64) -> Spot? {
+  box = try page.rect("#word-{name}-{word_start}")
+  scale = box.height / line_height
+  Spot { x: box.x + along * scale, y: box.y + above_baseline * scale, scale }
+}

@@ -1,4 +1,7 @@
 .glass {
+  position: relative;
+  z-index: 2;
+  pointer-events: none;
   padding-bottom: 0.5rem;
   border-radius: 0.6rem;
   background: radial-gradient(farthest-corner, #fffef9 45%, #f3e8cd);
@@ -12,9 +15,9 @@ svg {
   overflow: visible;
 }
 
-.genuine { color: #2b4aa6 }
-.questioned { color: var(--red-ink) }
-.innocent .questioned { color: var(--green-ink) }
+.glass :global(.genuine) { color: #2b4aa6 }
+.glass :global(.questioned) { color: var(--red-ink) }
+.glass.innocent :global(.questioned) { color: var(--green-ink) }
 
 text {
   fill: currentColor;
@@ -45,36 +48,26 @@ text {
   stroke-width: calc(var(--nib) * 1.25);
 }
 
-.together { animation: slide 600ms ease-in-out 300ms backwards }
+.flying { animation: fly 800ms cubic-bezier(0.55, 0, 0.25, 1) var(--delay) backwards }
+.together { animation: slide 450ms ease-in-out 950ms backwards }
+
+/* A letter swells as it comes off the paper, and its ink thins as it crosses to the glass. */
+@keyframes fly {
+  from {
+    --opacity: 3;
+    --nib: 1.7;
+    translate: var(--x) var(--y);
+    scale: var(--size);
+  }
+
+  25% {
+    --opacity: 3;
+    translate: var(--x) calc(var(--y) - 8px);
+    scale: calc(var(--size) * 1.6);
+  }
+}
 
 @keyframes slide {
   from { translate: var(--from) 0; opacity: 0 }
   15% { opacity: 1 }
-}
-
-.gauge { margin-top: 0.25rem }
-
-.ruler {
-  stroke: #6f604988;
-  stroke-width: 0.25;
-}
-
-.gauge rect {
-  fill: currentColor;
-  opacity: 0.16;
-}
-
-.gauge line {
-  stroke: currentColor;
-  stroke-width: 0.45;
-  stroke-linecap: round;
-}
-
-.figures {
-  display: flex;
-  flex-wrap: wrap;
-  justify-content: space-between;
-  gap: 0 1rem;
-  padding: 0.25rem 0.75rem 0;
-  font-size: 0.88rem;
 }

@@ -1,10 +1,12 @@
 // The lit glass on which matching letters are stacked: Silas's, the questioned ones, and both.
-import ./curve { nib_transform }
-import ./evidence { Clipping, Stack }
+import page
+import ./curve { Point, nib_transform }
+import ./evidence { Stack }
+import ./gauge { Gauge }
 import ./habit { Habit }
+import ./ink
 import ./letter { Letter, Place }
 import ./pile { Frame, Specimen }
-import ./report
 
 const width = 420.0
 const piles_middle = 76.0
@@ -45,8 +47,16 @@ pub view LightTable(source: Letter, place: Place, habit: Habit, stack: Stack) {
   </div>
 }
 
-// A pile lies to one side, and a copy of it slides to the middle.
+// The letters fly from the page to a pile at one side, and a copy of that slides to the middle.
 view Pile(specimens: [Specimen], frame: Frame, habit: Habit, side: F64) {
+  var takeoffs: List<Takeoff> = []
+
+  task lift {
+    await next_draw()
+    landing = Point { x: width / 2 + side * pile_spacing + frame.x, y: piles_middle + frame.y }
+    @takeoffs = specimens.filter_map(specimen => find_takeoff(specimen, landing, frame.zoom))
+  }
+
   // However many letters there are, together they come to about full ink.
   live opacity = (1.3 / F64(specimens.size).sqrt()).clamp(0.25, 0.85)
 
@@ -57,7 +67,16 @@ view Pile(specimens: [Specimen], frame: Frame, habit: Habit, side: F64) {
   >
     <g class="apart" transform="translate({side * pile_spacing})">
       for i, specimen in specimens key i {
-        <Lifted specimen={specimen} zoom={frame.zoom} habit={habit}/>
+        takeoff = @takeoffs.get(i) else Takeoff {}
+        <g
+          class.flying={i < @takeoffs.size}
+          style.--x="{takeoff.x}px"
+          style.--y="{takeoff.y}px"
+          style.--size={takeoff.size}
+          style.--delay="{250 * i / specimens.size}ms"
+        >
+          <Lifted specimen={specimen} zoom={frame.zoom} habit={habit}/>
+        </g>
       }
     </g>
     <g class="together" style.--from="{side * pile_spacing}px">
@@ -68,38 +87,23 @@ view Pile(specimens: [Specimen], frame: Frame, habit: Habit, side: F64) {
   </g>
 }
 
+// Where a letter is on the page and how large it is there, compared with where it lands.
+data Takeoff { x: F64 = 0.0, y: F64 = 0.0, size: F64 = 1.0 }
+
+fn find_takeoff(specimen: Specimen, landing: Point, zoom: F64) -> Takeoff? {
+  spot = try ink.locate(specimen.clipping.passage, specimen.word_start, specimen.along)
+  glass = try page.rect("#piles")
+  scale = glass.width / width
+  Takeoff {
+    x: (spot.x - glass.x) / scale - landing.x,
+    y: (spot.y - glass.y) / scale - landing.y,
+    size: spot.scale / scale / zoom,
+  }
+}
+
 view Lifted(specimen: Specimen, zoom: F64, habit: Habit) {
   <g transform="scale({zoom}) translate({-specimen.anchor}) {nib_transform}">
     <path class="whole" d={specimen.glyph.path()}/>
     <path class="telling" d={specimen.glyph.path_of(habit)}/>
-  </g>
-}
-
-// A ruler with a tick for each stacked letter, on which Silas's normal range is shaded.
-view Gauge(source: Letter, place: Place, habit: Habit, stack: Stack) {
-  live least = source.writer.least(habit)
-  live most = source.writer.most(habit)
-  live levels = stack.questioned.map(clipping => clipping.mark.form.level(habit)).sorted()
-
-  <svg class="gauge" viewBox="-3 0 106 6" aria-hidden="true">
-    <path class="ruler" d="M0 3H100"/>
-    <rect class="genuine" x={F64(@least) - 0.5} width={@most - @least + 1} height="6" rx="1"/>
-    <Ticks class="genuine" clippings={stack.genuine} habit={habit}/>
-    <Ticks class="questioned" clippings={stack.questioned} habit={habit}/>
-  </svg>
-  <div class="figures">
-    <span class="genuine">"Silas’s range: {report.range(habit, @least, @most)}"</span>
-    <span class="questioned">
-      "No. {place + 1}: {report.range(habit, @levels[0], @levels[@levels.size - 1])}"
-    </span>
-  </div>
-}
-
-view Ticks(clippings: [Clipping], habit: Habit, ...g) {
-  <g ...>
-    for i, clipping in clippings key i {
-      level = clipping.mark.form.level(habit)
-      <line x1={level} x2={level} y1="1" y2="5"/>
-    }
   </g>
 }

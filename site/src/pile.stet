@@ -6,8 +6,16 @@ import ./letter { Letter }
 import ./pen { Glyph }
 import ./script
 
-// A lifted letter, just as it was drawn on the page. Its `anchor` is the x that it's lined up by.
-pub data Specimen { clipping: Clipping, glyph: Glyph, anchor: F64 }
+// A lifted letter, just as it was drawn on the page.
+pub data Specimen {
+  clipping: Clipping,
+  glyph: Glyph,
+  // The x in the glyph that it's lined up by.
+  anchor: F64,
+  // The word that it came from, and how far along that word the anchor was.
+  word_start: Int,
+  along: F64,
+}
 
 pub fn Specimen.new(source: Letter, clipping: Clipping, habit: Habit) -> Specimen {
   word = script.word_up_to(source.passage(clipping.passage), clipping.index)
@@ -15,13 +23,20 @@ pub fn Specimen.new(source: Letter, clipping: Clipping, habit: Habit) -> Specime
 
   // Joins are lined up where they begin, so that their ends show how long they are.
   join = placed.glyph.strokes.first_where(stroke => habit == :joins and stroke.habit == habit)
-  Specimen { clipping, glyph: placed.glyph, anchor: join?.curve.from.x else 0.0 }
+  anchor = join?.curve.from.x else 0.0
+  Specimen {
+    clipping,
+    glyph: placed.glyph,
+    anchor,
+    word_start: word.start,
+    along: placed.x + anchor,
+  }
 }
 
 // How to draw a pile so that it's centered on the origin: magnify it, and then shift it by (x, y).
 pub data Frame { zoom: F64, x: F64, y: F64 }
 
-const most_zoom = 6.5
+const most_zoom = 8.0
 
 pub fn Frame.around(specimens: [Specimen], width: F64, height: F64) -> Frame {
   points = specimens.flat_map(

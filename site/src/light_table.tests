@@ -1,0 +1,26 @@
+import test_tabs { css }
+import ./game { Game }
+import ./helpers { accuse, open_game }
+
+// The number that follows `label` in an attribute, up to `unit`.
+fn number_after(attribute: Text?, label: Str, unit: Str) -> F64 {
+  rest = (attribute else "").cut_text(label).1 else panic("the attribute has no {label}")
+  rest.cut_text(unit).0.trim().to_float() else panic("{label} isn't a number")
+}
+
+test "a lifted letter takes off from its own place on the page" with test_tabs {
+  tab = open_game(Game(11, :pruitt))
+  accuse(tab, 1)
+  tab.click("Crossbars")
+  expect tab.count(css(".questioned .flying")) == 3
+
+  // The forgery's first t begins its second word, "the".
+  (word, glass) = (tab.bounding_box(css("#word-1-5")), tab.bounding_box(css("#piles")))
+  scale = glass.width / 420.0
+  style = tab.attribute(css(".questioned .flying:first-child"), "style")
+  pile_x = number_after(tab.attribute(css("#piles .questioned > g"), "transform"), "(", " ") + 138
+  pile_y = (tab.attribute(css(".baseline"), "y1") else "").to_float() else panic("no baseline")
+  x = glass.x + (pile_x + number_after(style, "--x:", "px")) * scale
+  y = glass.y + (pile_y + number_after(style, "--y:", "px")) * scale
+  expect x.is_near(word.x, 2) and y.is_near(word.y + word.height * 27 / 46, 1)
+}
