@@ -48,7 +48,9 @@ body {
 .desk { grid-area: desk }
 
 .panel {
+  position: relative;
   grid-area: panel;
+  scroll-margin: 0.9rem;
   display: grid;
   align-content: start;
   gap: 0.6rem;
@@ -85,8 +87,8 @@ body {
 
 /* Handwriting is measured in ems, of which a small letter is one high. */
 .writing {
-  font-size: clamp(10.5px, min(1.62cqw, 1.62vh), 17px);
-  padding: 1.8em max(0.75rem, 4cqw);
+  font-size: clamp(9.5px, min(1.62cqw * var(--fit, 1), 1.62vh), 17px);
+  padding: 1.8em 3cqw;
 }
 
 .note {

@@ -28,5 +28,8 @@ h1 em { color: var(--lamp) }
     padding: 0.9rem 0.6rem;
   }
 
+  /* The verdict comes under the letter, where the Accuse button was. */
+  main.judged { grid-template-areas: "header" "desk" "panel" }
+
   h1 { font-size: min(1.85rem, 7vw) }
 }

@@ -8,24 +8,21 @@ import ./sheet { Sheet }
 import ./verdict { Verdict }
 
 view Page() {
-  <main class="dark">
+  <main class="dark" class.judged={play.accused is not none}>
     <header>
       <h1>"Who Added That " <em>"Postscript?"</em></h1>
       <Score game={play.current}/>
       <Courtyard game={play.current}/>
     </header>
     if play.letter is some(letter) {
-      <div class="desk">
-        <Sheet
-          key={(play.current.seed, play.current.round())}
-          letter={letter}
-          accused={play.accused}
-        />
-      </div>
+      if play.accused is none { <Notebook game={play.current} writer={letter.writer}/> }
+      <Sheet
+        key={(play.current.seed, play.current.round())}
+        letter={letter}
+        accused={play.accused}
+      />
       if play.accused is some(accused) {
         <Verdict game={play.current} letter={letter} accused={accused}/>
-      } else {
-        <Notebook game={play.current} writer={letter.writer}/>
       }
     } else if play.current.stage is :practising(habit) {
       <Practice game={play.current} habit={habit}/>

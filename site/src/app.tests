@@ -1,6 +1,6 @@
-import test_tabs { css, open_tab }
+import test_tabs { BrowserTab, css, open_tab }
 import ./game { Game }
-import ./helpers { drawn_passage, letter_of, open_game, paths_of }
+import ./helpers { drawn_passage, letter_of, open_game, paths_of, postscript }
 
 with test_tabs
 
@@ -19,4 +19,25 @@ test "each passage is drawn from its own marks, and can be read aloud" {
   }
 
   expect tab.name_of(css(".note .passage")).ends_with(", Silas")
+}
+
+test "on a phone nothing sticks out, and each step brings what's next into view" {
+  set_time_limit(60s)
+  tab = open_game(Game(11, :vesper))
+  tab.resize(340, 640)
+  expect not tab.overflows_horizontally(css("html"))
+  tab.click(postscript(1))
+  expect is_on_screen(tab, "Accuse no. 2")
+
+  tab.click("Accuse no. 2")
+  expect is_on_screen(tab, css("#piles")) and is_on_screen(tab, "“It was the slant!”")
+  expect not tab.overflows_horizontally(css("html"))
+
+  tab.click("“It was the slant!”")
+  expect is_on_screen(tab, css("#headline")) and not tab.overflows_horizontally(css("html"))
+}
+
+fn is_on_screen(tab: BrowserTab, target: Str) -> Bool {
+  box = tab.bounding_box(target)
+  box.y >= 0 and box.y + box.height <= 641
 }

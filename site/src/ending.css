@@ -3,7 +3,7 @@
 .note,
 .last-word {
   --pace: 16ms;
-  font-size: 1.25em;
+  font-size: clamp(1em, 2.4cqw, 1.25em);
 }
 
 .last-word {

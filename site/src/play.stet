@@ -68,4 +68,5 @@ pub fn move_on() {
 pub fn start(neighbor: Neighbor) {
   @saved.set(Game(fresh_seed(), neighbor))
   @focus = Focus {}
+  Window.focus("headline")
 }

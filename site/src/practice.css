@@ -3,7 +3,7 @@
 figure {
   margin: 0;
   padding: 0.5em 0.5em 0;
-  font-size: 1.5em;
+  font-size: clamp(1em, 2.9cqw, 1.5em);
 }
 
 figcaption {

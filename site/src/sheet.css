@@ -21,7 +21,7 @@ fieldset {
   grid-template-columns: auto minmax(0, 1fr);
   align-items: start;
   gap: 1.1em;
-  padding: 0.1em 0.5em;
+  padding: 0.3em 0.5em 0;
   border-radius: 1em 0.6em 1.2em 0.5em;
   color: inherit;
   font-size: inherit;
@@ -48,7 +48,7 @@ input:disabled { cursor: default }
   place-items: center;
   width: 1.6em;
   height: 1.6em;
-  margin-top: 0.8em;
+  margin-top: 0.9em;
   border: 1px solid #6f604966;
   border-radius: 50%;
   color: var(--pencil);

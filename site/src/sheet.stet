@@ -1,14 +1,15 @@
 // The letter itself, on which the player marks a suspect and accuses it.
-import ./hand { transcript }
+import ./hand { Hand, transcript }
 import ./ink { Passage, Spotlight }
 import ./letter { Letter, Place, note_passage }
+import ./pen
 import ./play
 import ./wording { postscript_count }
 
 pub view Sheet(letter: Letter, accused: Place?) {
-  <form on.submit={play.accuse()}>
+  <form class="desk" on.submit={play.accuse()}>
     <article class="paper" aria-label="The letter">
-      <div class="writing" class.judged={accused is not none}>
+      <div class="writing" class.judged={accused is not none} style.--fit={fit(letter.writer)}>
         <div class="note">
           <Passage marks={letter.note} name={note_passage} spotlight={spotlight_for(note_passage)}/>
         </div>
@@ -32,6 +33,9 @@ pub view Sheet(letter: Letter, accused: Place?) {
     }
   </form>
 }
+
+// Long joins spread a line out, so such a hand is written smaller to keep a postscript on one line.
+fn fit(writer: Hand) -> F64 { 12.2 / (7.0 + pen.measure(:joins, writer.usual.joins)) }
 
 // Until there's an accusation, nothing but the handwriting sets the forgery apart.
 view Postscript(letter: Letter, place: Place, accused: Place?) {

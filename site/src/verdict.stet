@@ -8,7 +8,9 @@ import ./play
 import ./report
 
 pub view Verdict(game: Game, letter: Letter, accused: Place) {
-  <section class="panel" aria-label="Verdict">
+  task come_into_view { Window.scroll_into_view("verdict") }
+
+  <section id="verdict" class="panel" aria-label="Verdict">
     <h2 id="headline" tabindex="-1" autofocus>
       if game.is_caught() {
         "Caught! No. {accused + 1} is {game.neighbor.called}’s."
