@@ -19,7 +19,8 @@ test "the forger learns the habit that's named, and the next forgery shows it" {
   tab.click("Next letter")
   forged = letter_of(after_lessons(start, [:loops])).forged
   accuse(tab, forged)
-  expect tab.texts(css(".remark")) == ["No. {forged + 1} leans further back than Silas ever does."]
+  expect tab.texts(css(".remark"))
+    == ["No. {forged + 1} leans less to the right than Silas ever does."]
   tab.click("Loops")
   expect tab.texts(css(".remark")) == ["No. {forged + 1} has loops just like Silas’s."]
   expect tab.is_disabled("Already copied. Name another habit.")

@@ -24,9 +24,9 @@ pub fn range(habit: Habit, least: Int, most: Int) -> Text {
 
 // This follows a postscript's number.
 pub table remark(habit: Habit, finding: Finding) -> Str {
-  :slant     | :less   => "leans further back than Silas ever does."
+  :slant     | :less   => "leans less to the right than Silas ever does."
   :slant     | :normal => "leans just as Silas does."
-  :slant     | :more   => "leans further forward than Silas ever does."
+  :slant     | :more   => "leans further to the right than Silas ever does."
   :loops     | :less   => "has thinner loops than Silas ever makes."
   :loops     | :normal => "has loops just like Silas’s."
   :loops     | :more   => "has fatter loops than Silas ever makes."

@@ -70,7 +70,7 @@ test "another of the line's letters can be stacked, until the habit changes" {
   expect tab.name_of(css("#piles")) == "Each h of no. 2, stacked on Silas’s"
   tab.click("Slant")
   expect tab.name_of(css("#piles")) == "Each l of no. 2, stacked on Silas’s"
-  expect tab.texts(css(".remark")) == ["No. 2 leans further back than Silas ever does."]
+  expect tab.texts(css(".remark")) == ["No. 2 leans less to the right than Silas ever does."]
 }
 
 test "after a mistake, both the forgery and the innocent line can be examined" {
