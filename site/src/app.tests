@@ -1,6 +1,6 @@
 import test_tabs { BrowserTab, css, open_tab }
 import ./game { Game }
-import ./helpers { drawn_passage, letter_of, open_game, paths_of, postscript }
+import ./helpers { accuse, drawn_passage, letter_of, open_game, paths_of, postscript }
 
 with test_tabs
 
@@ -40,4 +40,17 @@ test "on a phone nothing sticks out, and each step brings what's next into view"
 fn is_on_screen(tab: BrowserTab, target: Str) -> Bool {
   box = tab.bounding_box(target)
   box.y >= 0 and box.y + box.height <= 641
+}
+
+test "a saved game that can't be read gives way to a new one" {
+  tab = open_tab("/")
+  tab.store(:local, "game", each("not a game", `{"seed":1,"neighbor":"finch","misses":3}`))
+  tab.reload()
+  accuse(tab, 0)
+  expect tab.has_text(css(".panel"), "Mrs. Pruitt")
+}
+
+test "clicking at random never breaks the page" {
+  set_time_limit(120s)
+  open_tab("/").run_random_steps(40)
 }
