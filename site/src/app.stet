@@ -24,7 +24,7 @@ view Page() {
       if play.accused is some(accused) {
         <Verdict game={play.current} letter={letter} accused={accused}/>
       }
-    } else if play.current.stage is :practising(habit) {
+    } else if play.current.stage is :practicing(habit) {
       <Practice game={play.current} habit={habit}/>
     } else {
       <Ending game={play.current}/>

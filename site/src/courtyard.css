@@ -6,7 +6,7 @@
 }
 
 .nightfall { fill: #10112b; opacity: 0; transition: opacity 1s }
-.mood-practising .nightfall,
+.mood-practicing .nightfall,
 .mood-lost .nightfall { opacity: 0.8 }
 
 .stars,
@@ -59,7 +59,7 @@ text {
 .envelope path { fill: none; stroke: #a58a5c }
 .envelope circle { fill: var(--red-ink) }
 
-.mood-practising .quill { animation: scribble 240ms ease-in-out 14 alternate }
+.mood-practicing .quill { animation: scribble 240ms ease-in-out 14 alternate }
 
 /* The letter dawdles at the middle window. */
 @keyframes cross {

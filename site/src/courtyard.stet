@@ -6,7 +6,7 @@ table Mood   | caption: Str {
   delivering | "A letter crosses on the washing line, and stops at the neighbor’s window."
   caught     | "The neighbor is caught at the window, pen in hand."
   fooled     | "The neighbor is laughing behind the shutters."
-  practising | "Every window is dark but the neighbor’s."
+  practicing | "Every window is dark but the neighbor’s."
   won        | "Hearts hang all along the washing line."
   lost       | "Posy’s shutters are closed."
 }
@@ -15,7 +15,7 @@ fn mood_of(game: Game) -> Mood {
   match game.stage {
     :reading => :delivering
     :accused(_) => if game.is_caught() { :caught } else { :fooled }
-    :practising(_) => :practising
+    :practicing(_) => :practicing
     :ended => if game.is_won() { :won } else { :lost }
   }
 }
@@ -35,13 +35,13 @@ pub view Courtyard(game: Game) {
       <Meddler neighbor={game.neighbor}/>
     </Casement>
     <NearHouses/>
-    <Casement x={44} y={84} is_lit={@mood != :practising} is_shut={false}>
+    <Casement x={44} y={84} is_lit={@mood != :practicing} is_shut={false}>
       <path
         class="figure"
         d="M-15 26q1-15 11-17v-4h8v4q10 2 11 17zM-8-9q-2-9 7-8q9-3 9 5l2 9l-2 1q0 8-8 8q-9-2-8-15z"
       />
     </Casement>
-    <Casement x={376} y={84} is_lit={@mood != :practising} is_shut={@mood == :lost}>
+    <Casement x={376} y={84} is_lit={@mood != :practicing} is_shut={@mood == :lost}>
       <path
         class="figure"
         d="M-14 26q2-14 11-16v-5h6v5q9 2 11 16zM8-8q0-8-8-7q-8 0-7 8l-2 5l2 1q0 7 7 7q5 0 6-4q1 10 9 12q-4-9-3-16q0-5-4-6z"

@@ -9,7 +9,7 @@ import ./wording { postscript_count }
 
 pub const heart_count = 3
 
-pub type Stage = reading | accused(Place) | practising(Habit) | ended
+pub type Stage = reading | accused(Place) | practicing(Habit) | ended
 pub Stage is Json
 
 // The hands and the letters all follow from the seed, so they needn't be kept.
@@ -86,7 +86,7 @@ pub fn Game.letter(self) -> Letter? {
     }
   }
 
-  if @stage is :practising(_) | :ended { return none }
+  if @stage is :practicing(_) | :ended { return none }
   var rng = random.stream(@seed, Choice.penmanship.stream + @round())
   Letter(wording.deal(@seed, @round()), @rivals(), @learned, @forged(), edit rng)
 }
@@ -107,7 +107,7 @@ pub fn Game.can_teach(self, habit: Habit) -> Bool { @is_caught() and not @learne
 // The player says which habit gave the forger away, and the forger learns it.
 pub fn Game.teach(edit self, habit: Habit) {
   claim if old @can_teach(habit) {
-    @learned == old @learned + [habit] and @stage == :practising(habit) and @misses == old @misses
+    @learned == old @learned + [habit] and @stage == :practicing(habit) and @misses == old @misses
   } else {
     self == old self
   }
@@ -116,7 +116,7 @@ pub fn Game.teach(edit self, habit: Habit) {
 
   if not @can_teach(habit) { return }
   @learned.push(habit)
-  @stage = :practising(habit)
+  @stage = :practicing(habit)
 }
 
 // Goes on from a wrong accusation or from a lesson, to the next letter or the ending.
@@ -128,7 +128,7 @@ pub fn Game.move_on(edit self) {
 
   match @stage {
     :accused(_) if not @is_caught() => @misses += 1
-    :practising(_) => {}
+    :practicing(_) => {}
     else => return
   }
 

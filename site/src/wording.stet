@@ -56,7 +56,7 @@ const notes: List<Note> = [
     + "left the room in disgust.\nEver, Silas",
   "Dearest Posy,\nA blue stocking of yours has blown over my railing. I am keeping it hostage "
     + "until the day you come to tea.\nYours, Silas",
-  "My dear Posy,\nI hear you practising the cello before breakfast, and I love even the wrong "
+  "My dear Posy,\nI hear you practicing the cello before breakfast, and I love even the wrong "
     + "notes. I may love those best.\nEver, Silas",
   "Darling Posy,\nIt rained all night, and I was glad, because the very same cloud was tapping "
     + "at the skylight for both of us.\nYours, Silas",
