@@ -60,3 +60,13 @@ test "every curve stays near its letter" (level: Level, swell: Swell) {
     }
   }
 }
+
+test "a habit's part of a letter is just the strokes that show it" {
+  form = Form.of(_ => 50)
+  (t, l) = (Glyph(Mark { letter: 't', form }), Glyph(Mark { letter: 'l', form }))
+  expect t.path().ends_with(t.path_of(:crossbars)) and curve_count(t.path_of(:crossbars)) == 1
+  expect l.path().starts_with(l.path_of(:loops)) and curve_count(l.path_of(:loops)) == 4
+  expect t.path_of(:dots) == ""
+}
+
+fn curve_count(path: Str) -> Int { path.bytes.count(byte => byte == 'C') }

@@ -1,0 +1,21 @@
+import test_tabs { css }
+import ./game { Game }
+import ./helpers { letter_of, open_game }
+
+test "a word's letters are set along its line, and the light falls on the right one"
+    with test_tabs {
+  game = Game(11, :pruitt)
+  tab = open_game(game)
+  tab.click("Dots")
+
+  // The word is "is", in "P.S. your plum tart is still fighting me."
+  word = script.paragraphs(letter_of(game).postscripts[0])[0][4]
+  (i, s) = (word.letters[0], word.letters[1])
+  ink = css("#word-0-20 .ink:nth-child(2)")
+  expect tab.attribute(ink, "transform") == "translate({s.x.round_to(2)}) {nib_transform}"
+
+  lit = css("#word-0-20 .lit")
+  expect tab.attribute(lit, "d") == i.glyph.path_of(:dots)
+  expect tab.attribute(lit, "transform")
+    == tab.attribute(css("#word-0-20 .ink:first-child"), "transform")
+}
