@@ -164,7 +164,7 @@ fn Pen.crossbar(edit self) {
 }
 
 fn Pen.dot(edit self) {
-  from = @at + Point { x: 0, y: @measure(:dots) }
+  from = Point { x: @at.x, y: small_height + @measure(:dots) }
   to = from + Point { x: 0.9, y: 0.7 }
   @finishing.push(Stroke { curve: Curve.between(from, 110, to, 330), habit: :dots })
   @finishing.push(Stroke { curve: Curve.between(to, 290, from, 150), habit: :dots })

@@ -14,7 +14,7 @@ fn ruler(glyph: Glyph, habit: Habit, slant: F64) -> F64 {
     :loops => first.to.x - last.to.x
     :joins | :crossbars => first.to.x - first.from.x
     :tails => -upright[1].to.y
-    :dots => first.from.y - glyph.strokes[0].curve.to.y
+    :dots => first.from.y - 10
   }
 }
 
