@@ -23,6 +23,13 @@
   --green-ink: #14724f;
 }
 
+@media (min-width: 100rem) and (min-height: 56rem) {
+  :root {
+    --font-size: 21px;
+    font-size: 20px;
+  }
+}
+
 /* The look's buttons, tabs and dialogs take the courtyard's colors. */
 .dark {
   --background: var(--night);
@@ -87,7 +94,7 @@ body {
 
 /* Handwriting is measured in ems, of which a small letter is one high. */
 .writing {
-  font-size: clamp(9.5px, min(1.62cqw * var(--fit, 1), 1.62vh), 17px);
+  font-size: clamp(9.5px, min(1.62cqw * var(--fit, 1), 1.75vh), 20px);
   padding: 1.8em 3cqw;
 }
 

@@ -14,7 +14,7 @@
   border-radius: 0.3rem;
   background: #e9dfca;
   color: var(--ink);
-  font-size: 13px;
+  font-size: 0.82rem;
   transition: translate 150ms, background-color 150ms, box-shadow 150ms;
 }
 
