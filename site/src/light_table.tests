@@ -1,6 +1,7 @@
 import test_tabs { css }
+import ./evidence
 import ./game { Game }
-import ./helpers { accuse, open_game }
+import ./helpers { accuse, letter_of, open_game }
 
 // The number that follows `label` in an attribute, up to `unit`.
 fn number_after(attribute: Text?, label: Str, unit: Str) -> F64 {
@@ -23,4 +24,20 @@ test "a lifted letter takes off from its own place on the page" with test_tabs {
   x = glass.x + (pile_x + number_after(style, "--x:", "px")) * scale
   y = glass.y + (pile_y + number_after(style, "--y:", "px")) * scale
   expect x.is_near(word.x, 2) and y.is_near(word.y + word.height * 27 / 46, 1)
+}
+
+test "stacked joins are inked in full, and all start from one spot" with test_tabs {
+  game = Game(11, :pruitt)
+  source = letter_of(game)
+  tab = open_game(game)
+  accuse(tab, 1)
+  tab.click("Joins")
+
+  for i, clipping in evidence.stacks(source, 1, :joins)[0].questioned {
+    glyph = Specimen(source, clipping, :joins).glyph
+    lifted = ".questioned .together > :nth-child({i + 1})"
+    expect tab.attribute(css("{lifted} .telling"), "d") == glyph.path_of(:joins)
+    shift = number_after(tab.attribute(css(lifted), "transform"), "translate(", ")")
+    expect (glyph.strokes[glyph.strokes.size - 1].curve.from.x + shift).is_near(0, 0.001)
+  }
 }

@@ -10,3 +10,18 @@ test "rounding never makes a forger's figure look like the end of the normal ran
     for level in 0..=92 { expect figure(habit, level) != figure(habit, level + 8) }
   }
 }
+
+test "each remark points the way that its measure goes" {
+  words = [
+    ("less to the right", "further to the right"),
+    ("thinner loops", "fatter loops"),
+    ("tighter joins", "longer joins"),
+    ("shorter tails", "deeper tails"),
+    ("shorter crossbars", "longer crossbars"),
+    ("dots lower", "dots higher"),
+  ]
+  for i, habit in Habit.all {
+    expect remark(habit, :less).contains(words[i].0) and remark(habit, :more).contains(words[i].1)
+    expect remark(habit, :normal).contains("just")
+  }
+}
