@@ -27,10 +27,19 @@ fn clip(marks: [Mark], passage: Int, letter: u8) -> List<Clipping> {
   clippings
 }
 
+spec fn is_from(source: Letter, clipping: Clipping) -> Bool {
+  0 <= clipping.passage <= note_passage
+    and source.passage(clipping.passage).get(clipping.index) == clipping.mark
+}
+
 fn Stack.new(source: Letter, place: Place, letter: u8) -> Stack {
   claim every clipping in result.questioned {
     clipping.mark.letter == letter and clipping.passage == place
   }
+
+  // Each clipping really is the mark at the spot that it names.
+  claim every clipping in result.questioned { is_from(source, clipping) }
+  claim every clipping in result.genuine { is_from(source, clipping) }
 
   // Nothing that the forger wrote is ever held up as genuine.
   claim every clipping in result.genuine {

@@ -106,7 +106,7 @@ pub fn Game.can_teach(self, habit: Habit) -> Bool { @is_caught() and not @learne
 
 // The player says which habit gave the forger away, and the forger learns it.
 pub fn Game.teach(edit self, habit: Habit) {
-  claim if old @can_teach(habit) {
+  claim if old @stage == :accused(old @forged()) and not old @learned.has(habit) {
     @learned == old @learned + [habit] and @stage == :practicing(habit) and @misses == old @misses
   } else {
     self == old self
