@@ -56,6 +56,7 @@ body {
 
 .panel {
   position: relative;
+  z-index: 1;
   grid-area: panel;
   scroll-margin: 0.9rem;
   display: grid;
