@@ -31,14 +31,16 @@ pub fn deal(seed: Int, round: Size) -> Wording {
   var rng = random.new(seed)
   note_order = shuffled(notes.size, edit rng)
   order = shuffled(afterthoughts.size, edit rng)
-  first = round * postscript_count
   Wording {
     note: notes[note_order[round % notes.size]],
-    postscripts: List.filled_by(
-      postscript_count,
-      i => afterthoughts[order[(first + i) % order.size]],
-    ),
+    postscripts: run_of(afterthoughts, order, round * postscript_count),
   }
+}
+
+fn run_of(deck: [Afterthought], order: [Int], first: Int) -> List<Afterthought> {
+  claim result.size == postscript_count
+
+  List.filled_by(postscript_count, i => deck[order[(first + i) % order.size]])
 }
 
 fn shuffled(count: Size, edit rng: random.Rng) -> List<Int> {
