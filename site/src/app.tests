@@ -42,12 +42,22 @@ fn is_on_screen(tab: BrowserTab, target: Str) -> Bool {
   box.y >= 0 and box.y + box.height <= 641
 }
 
-test "a saved game that can't be read gives way to a new one" {
+test "a saved game that can't be read, or that play can't reach, gives way to a new one" {
+  set_time_limit(60s)
+  all_six = `["slant","loops","joins","tails","crossbars","dots"]`
+  saves: List<Text> = [
+    "not a game",
+    `{"seed":1,"neighbor":"finch","misses":3}`,
+    `{"seed":1,"neighbor":"finch","stage":{"practicing":"dots"}}`,
+    `{"seed":1,"neighbor":"finch","misses":3,"stage":"ended","learned":` + all_six + "}",
+  ]
   tab = open_tab("/")
-  tab.store(:local, "game", each("not a game", `{"seed":1,"neighbor":"finch","misses":3}`))
-  tab.reload()
-  accuse(tab, 0)
-  expect tab.has_text(css(".panel"), "Mrs. Pruitt")
+  for save in saves {
+    tab.store(:local, "game", save)
+    tab.reload()
+    accuse(tab, 0)
+    expect tab.has_text(css(".panel"), "Mrs. Pruitt")
+  }
 }
 
 test "clicking at random never breaks the page" {

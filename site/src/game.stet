@@ -12,7 +12,8 @@ pub const heart_count = 3
 pub type Stage = reading | accused(Place) | practicing(Habit) | ended
 pub Stage is Json
 
-// The hands and the letters all follow from the seed, so they needn't be kept.
+// The hands and the letters all follow from the seed, so they needn't be kept. A save is
+// tested against the claims as it's read, and they allow just the games that play can reach.
 pub type Game {
   pub readonly seed: Int,
   pub readonly neighbor: Neighbor,
@@ -27,6 +28,10 @@ pub type Game {
     not is_every_habit(@learned) and @misses < heart_count
   }
   claim if @stage is :ended { is_every_habit(@learned) or @misses == heart_count }
+  // The third miss ends a game at once, so it never comes before a lesson or a win.
+  claim if @misses == heart_count { @stage is :ended and not is_every_habit(@learned) }
+  // The forger practices the habit that was named last.
+  claim if @stage is :practicing(habit) { @learned.last() == habit }
 
 pub Game is Json
 

@@ -59,6 +59,103 @@ test "a game reads back as it was saved, and an impossible one is refused" {
   expect json.try_decode<Game>(start + `,"stage":"reading"}`) is none
 }
 
+test "a save is refused if its lesson wasn't the last one given, or it goes on after three misses" {
+  all_six = `["slant","loops","joins","tails","crossbars","dots"]`
+  expect is_accepted(`["dots"]`, 2, `{"practicing":"dots"}`)
+  expect not is_accepted(`[]`, 0, `{"practicing":"dots"}`)
+  expect not is_accepted(`["dots","slant"]`, 0, `{"practicing":"dots"}`)
+  expect not is_accepted(`["dots"]`, 3, `{"practicing":"dots"}`)
+  expect is_accepted(all_six, 2, `"ended"`) and not is_accepted(all_six, 3, `"ended"`)
+}
+
+fn save_of(learned: Str, misses: Int, stage: Str) -> Text {
+  `{"seed":7,"neighbor":"finch","learned":`
+    + learned
+    + `,"misses":`
+    + "{misses}"
+    + `,"stage":`
+    + stage
+    + "}"
+}
+
+fn is_accepted(learned: Str, misses: Int, stage: Str) -> Bool {
+  json.try_decode<Game>(save_of(learned, misses, stage)) is not none
+}
+
+// The save of each game that any run of moves can lead to.
+fn reachable_saves() -> Set<Text> {
+  var saves = Set<Text>(), waiting: List<Game> = [Game(7, :finch)]
+  while waiting.pop() is some(game) {
+    save = json.encode(game)
+    if saves.has(save) { continue }
+    saves.add(save)
+    for move in every_move() {
+      var next = copy game
+      make(edit next, move)
+      if next != game { waiting.push(next) }
+    }
+  }
+
+  saves
+}
+
+type Move = accuse(Place) | teach(Habit) | move_on
+
+fn every_move() -> List<Move> {
+  var moves: List<Move> = [:move_on]
+  for place in 0..5 { moves.push(:accuse(place)) }
+  for habit in Habit.all { moves.push(:teach(habit)) }
+  moves
+}
+
+fn make(edit game: Game, move: Move) {
+  match move {
+    :accuse(place) => game.accuse(place)
+    :teach(habit) => game.teach(habit)
+    :move_on => game.move_on()
+  }
+}
+
+// Every order of lessons that goes on from this one, as far as the first that's given twice.
+fn lesson_orders(given: [Habit]) -> List<List<Habit>> {
+  var orders: List<List<Habit>> = [copy given]
+  for habit in Habit.all {
+    if given.has(habit) {
+      orders.push(given + [habit])
+    } else {
+      orders.append(lesson_orders(given + [habit]))
+    }
+  }
+
+  orders
+}
+
+test "a save is accepted exactly when play can reach it" {
+  set_time_limit(120s)
+  var stages: List<Text> = [`"reading"`, `"ended"`]
+  for place in -1..=5 { stages.push(`{"accused":` + "{place}}") }
+  for habit in Habit.all { stages.push(json.encode(Stage.practicing(habit))) }
+
+  reachable = reachable_saves()
+  var accepted = 0
+  for learned in lesson_orders([]).map(order => json.encode(order)) {
+    for misses in -1..=4 {
+      for stage in stages {
+        if is_accepted(learned, misses, stage) {
+          expect reachable.has(save_of(learned, misses, stage))
+          accepted += 1
+        }
+      }
+    }
+  }
+
+  // There are 1,237 orders of up to five lessons, and 720 of all six. With 0 to 2 misses, each of
+  // the first has a letter to read or five ways to accuse, and every order but the empty one has a
+  // night of practice. Each of the first can be lost, and each of the rest won in three ways.
+  expect reachable.size == 1237 * 3 * 6 + (1236 + 720) * 3 + 1237 + 720 * 3
+  expect accepted == reachable.size
+}
+
 test "neither a postscript's words nor its place make it likelier to be the forgery" {
   var dealt = Map<Text, Int>(), forged = Map<Text, Int>(), by_place = [0; 5]
   for seed in 0..8000 {
