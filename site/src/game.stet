@@ -32,6 +32,9 @@ pub type Game {
   claim if @misses == heart_count { @stage is :ended and not is_every_habit(@learned) }
   // The forger practices the habit that was named last.
   claim if @stage is :practicing(habit) { @learned.last() == habit }
+  // No move changes who's playing, or gives either of them a new hand.
+  claim every method { @seed == old @seed and @neighbor == old @neighbor }
+  claim every method { @rivals() == old @rivals() }
 
 pub Game is Json
 
@@ -91,6 +94,13 @@ pub fn Game.letter(self) -> Letter? {
     }
   }
 
+  // Each habit of the forgery is the neighbor's own until it's been learned.
+  claim if result is some(letter) {
+    every habit: Habit {
+      @learned.has(habit) or imitates(letter.postscripts[letter.forged], habit, @rivals().neighbor)
+    }
+  }
+
   if @stage is :practicing(_) | :ended { return none }
   var rng = random.stream(@seed, Choice.penmanship.stream + @round())
   Letter(wording.deal(@seed, @round()), @rivals(), @learned, @forged(), edit rng)
@@ -117,8 +127,6 @@ pub fn Game.teach(edit self, habit: Habit) {
     self == old self
   }
 
-  claim @seed == old @seed and @neighbor == old @neighbor
-
   if not @can_teach(habit) { return }
   @learned.push(habit)
   @stage = :practicing(habit)
@@ -126,7 +134,7 @@ pub fn Game.teach(edit self, habit: Habit) {
 
 // Goes on from a wrong accusation or from a lesson, to the next letter or the ending.
 pub fn Game.move_on(edit self) {
-  claim @learned == old @learned and @seed == old @seed and @neighbor == old @neighbor
+  claim @learned == old @learned
 
   // It costs nothing beyond the heart that a wrong accusation has already cost.
   claim @hearts() == old @hearts()

@@ -1,3 +1,7 @@
+import ./helpers { letter_of }
+import ./habit { Form }
+import ./hand { Mark }
+
 fn catch_by(edit game: Game, habit: Habit) {
   game.accuse(game.forged())
   game.teach(habit)
@@ -45,6 +49,43 @@ test "an accusation leaves the letter as it was" (seed: Int, place: Place) {
   before = copy game
   game.accuse(place)
   expect game.letter() == before.letter()
+}
+
+// The average level of a habit, as someone who measured the page would find it.
+fn average(marks: [Mark], habit: Habit) -> Int {
+  marks.sum(mark => mark.form.level(habit)) / marks.size
+}
+
+test "both hands stay as they were in the first letter, through misses and lessons" (
+  seed: Int,
+  neighbor: Neighbor,
+) {
+  var game = Game(seed, neighbor)
+  first = game.rivals()
+  for lesson in [none, some(Habit.dots), none, :slant, :tails, :loops, :joins, :crossbars] {
+    letter = letter_of(game)
+    for habit in Habit.all {
+      forger = if game.learned.has(habit) { first.writer } else { first.neighbor }
+      expect (average(letter.note, habit) - first.writer.usual.level(habit)).abs() <= 6
+      expect (average(letter.postscripts[letter.forged], habit) - forger.usual.level(habit)).abs()
+        <= 6
+    }
+
+    if lesson is some(habit) { catch_by(edit game, habit) } else { miss(edit game) }
+    expect game.rivals() == first
+  }
+}
+
+test "a game has the hands of the neighbor who was chosen, and each seed has its own" {
+  (neighbor, gap) = each((Neighbor.pruitt, 36), (Neighbor.finch, 27), (Neighbor.vesper, 20))
+  var writers = Set<Form>()
+  for seed in 0..100 {
+    rivals = Game(seed, neighbor).rivals()
+    expect (rivals.writer.usual.slant - rivals.neighbor.usual.slant).abs() == gap
+    writers.add(rivals.writer.usual)
+  }
+
+  expect writers.size == 100
 }
 
 test "a game reads back as it was saved, and an impossible one is refused" {

@@ -68,6 +68,11 @@ pub fn Letter.new(
     }
   }
 
+  // What hasn't been learned is written as the neighbor writes it, and not just unlike Silas.
+  claim every habit: Habit {
+    learned.has(habit) or imitates(result.postscripts[forged], habit, rivals.neighbor)
+  }
+
   forger = rivals.forging_hand(learned)
   note = rivals.writer.write(wording.note, edit rng)
   var postscripts = List<List<Mark>>()
