@@ -63,6 +63,12 @@ table Choice | stream: Int {
   penmanship | 300
 }
 
+pub proof fn streams_are_not_shared(game: Game, other: Game, one: Choice, another: Choice) {
+  require one != another
+
+  claim one.stream + game.round() != another.stream + other.round()
+}
+
 pub fn Game.rivals(self) -> Rivals {
   var rng = random.stream(@seed, Choice.hands.stream)
   Rivals(@neighbor, edit rng)
@@ -71,6 +77,13 @@ pub fn Game.rivals(self) -> Rivals {
 fn Game.forged(self) -> Place {
   var rng = random.stream(@seed, Choice.forgery.stream + @round())
   rng.below(postscript_count)
+}
+
+// Neither the neighbor nor the way that the earlier letters went has any say in the pick.
+pub proof fn pick_follows_seed_and_round(one: Game, other: Game) {
+  require one.seed == other.seed and one.round() == other.round()
+
+  claim one.forged() == other.forged()
 }
 
 // The letter that's on the table, if there is one.

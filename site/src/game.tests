@@ -226,3 +226,59 @@ test "the forgery's place in one letter says nothing of its place in the next" {
 
   expect 330 <= repeats <= 470
 }
+
+// Seeds from all over the range that the page draws from.
+fn spread_seeds(count: Size) -> List<Int> { List.filled_by(count, i => i * 999_999_937 / count) }
+
+// Whether each place has a fifth of these picks, to within five standard deviations.
+fn is_fair(picks: [Place]) -> Bool {
+  (expected, deviation) = (F64(picks.size) / 5.0, (0.16 * F64(picks.size)).sqrt())
+  [0, 1, 2, 3, 4].all(
+    place => F64(picks.count(pick => pick == place)).is_near(expected, 5.0 * deviation)
+  )
+}
+
+test "a lopsided count isn't taken for a fair one" {
+  expect is_fair(List.filled_by(1000, i => i % 5))
+  expect not is_fair(List.filled_by(1000, i => if i % 10 == 0 { 4 } else { i % 5 }))
+}
+
+test "the pick is fair in every letter, against every neighbor, however the game has gone" {
+  (neighbor, lessons, misses) = (each(Neighbor.all), each(0..6), each(0..3))
+  learned = Habit.all[..lessons]
+  expect is_fair(spread_seeds(5000).map(seed => Game { seed, neighbor, learned, misses }.forged()))
+}
+
+fn at_round(seed: Int, round: Size) -> Game {
+  misses = min(round, 2)
+  Game { seed, neighbor: :finch, learned: Habit.all[..round - misses], misses }
+}
+
+// What a player might bet on in place of the handwriting.
+fn tips(game: Game) -> List<Text> {
+  words = wording.deal(game.seed, game.round())
+  var found: List<Text> = [words.note]
+  for place, line in words.postscripts { found.push("no. {place + 1} is {line}") }
+  for round in 0..game.round() {
+    found.push("letter {round + 1} was forged at {at_round(game.seed, round).forged()}")
+  }
+
+  writer = game.rivals().writer
+  for habit in Habit.all {
+    found.push("Silas's {habit.name}: {writer.usual.level(habit) > 50}")
+  }
+
+  found
+}
+
+test "in no letter do the words, the earlier picks or Silas's hand hint at the pick" {
+  set_time_limit(120s)
+  round = each(0..8)
+  var picks = Map<Text, List<Place>>()
+  for seed in spread_seeds(10_000) {
+    game = at_round(seed, round)
+    for tip in tips(game) { picks.get_or_insert(tip, []).push(game.forged()) }
+  }
+
+  expect picks.keys().filter(tip => not is_fair(picks[tip])) == []
+}
