@@ -35,26 +35,67 @@ pub type Game {
   // No move changes who's playing, or gives either of them a new hand.
   claim every method { @seed == old @seed and @neighbor == old @neighbor }
   claim every method { @rivals() == old @rivals() }
+  // No move wins back a heart, makes the forger forget, or reopens a game that's over.
+  claim every method { @hearts() <= old @hearts() }
+  claim every method {
+    every habit in old @learned { @learned.has(habit) }
+  }
+  claim every method {
+    if old @stage is :ended { self == old self }
+  }
 
 pub Game is Json
 
-pub fn Game.new(seed: Int, neighbor: Neighbor) -> Game { Game { seed, neighbor } }
+pub fn Game.new(seed: Int, neighbor: Neighbor) -> Game {
+  claim result.seed == seed and result.neighbor == neighbor
+  claim result.stage is :reading and result.learned.is_empty() and result.hearts() == 3
+
+  Game { seed, neighbor }
+}
 
 fn is_every_habit(habits: [Habit]) -> Bool { Habit.all.all(habit => habits.has(habit)) }
 
-pub fn Game.is_won(self) -> Bool { is_every_habit(@learned) }
+pub fn Game.is_won(self) -> Bool {
+  claim result == every habit: Habit { @learned.has(habit) }
 
-pub fn Game.unlearned(self) -> List<Habit> { Habit.all.filter(habit => not @learned.has(habit)) }
+  is_every_habit(@learned)
+}
+
+pub fn Game.unlearned(self) -> List<Habit> {
+  claim every habit: Habit { result.has(habit) != @learned.has(habit) }
+
+  Habit.all.filter(habit => not @learned.has(habit))
+}
 
 // How many letters have been put away.
-pub fn Game.round(self) -> Size { @learned.size + @misses }
+pub fn Game.round(self) -> Size {
+  claim result <= 8
+  claim if @stage is :reading | :accused(_) { result < 8 }
+
+  @learned.size + @misses
+}
 
 pub fn Game.hearts(self) -> Int {
+  claim 0 <= result <= 3
+
+  // A player with a letter to read has a heart to risk, and a game is lost just when they've none.
+  claim if @stage is :reading | :practicing(_) { result > 0 }
+  claim if @stage is :ended { @is_won() == (result > 0) }
+
   is_mistaken = @stage is :accused(place) and place != @forged()
   heart_count - @misses - (if is_mistaken { 1 } else { 0 })
 }
 
-pub fn Game.is_caught(self) -> Bool { @stage == :accused(@forged()) }
+pub fn Game.is_caught(self) -> Bool {
+  claim result == (@stage is :accused(place) and place == @forged())
+
+  // A player who has caught the forger always has a habit left to name.
+  claim if result {
+    any habit: Habit { not @learned.has(habit) }
+  }
+
+  @stage == :accused(@forged())
+}
 
 // Each kind of choice draws on its own stream of numbers, so that none says anything of another.
 table Choice | stream: Int {
@@ -127,6 +168,15 @@ pub fn Game.accuse(edit self, place: Place) {
     self == old self
   }
 
+  // It costs one heart if it's wrong, and nothing if it's right.
+  claim if old @letter() is some(letter) and old @stage is :reading {
+    @is_caught() == (place == letter.forged)
+      and @hearts() == old @hearts() - (if place == letter.forged { 0 } else { 1 })
+  }
+
+  // The letter isn't changed behind the player's back.
+  claim @letter() == old @letter()
+
   if @stage is :reading { @stage = :accused(place) }
 }
 
@@ -140,6 +190,8 @@ pub fn Game.teach(edit self, habit: Habit) {
     self == old self
   }
 
+  claim @hearts() == old @hearts()
+
   if not @can_teach(habit) { return }
   @learned.push(habit)
   @stage = :practicing(habit)
@@ -151,6 +203,13 @@ pub fn Game.move_on(edit self) {
 
   // It costs nothing beyond the heart that a wrong accusation has already cost.
   claim @hearts() == old @hearts()
+
+  // A letter can't be skipped, and nor can a lesson.
+  claim if old @stage is :reading or old @is_caught() {
+    self == old self
+  } else {
+    @stage == if @is_won() or @hearts() == 0 { :ended } else { :reading }
+  }
 
   match @stage {
     :accused(_) if not @is_caught() => @misses += 1
