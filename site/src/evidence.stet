@@ -1,7 +1,7 @@
 // Finds the matching letters to lift out of the page and stack.
 import ./habit { Habit }
 import ./hand { Hand, Mark }
-import ./letter { Letter, Place, note_passage }
+import ./letter { Letter, Place, betrays, imitates, note_passage }
 
 // A letter that's lifted out, and where it came from.
 pub data Clipping { passage: Int, index: Int, mark: Mark }
@@ -19,6 +19,8 @@ fn clip(marks: [Mark], passage: Int, letter: u8) -> List<Clipping> {
       and clipping.mark == marks[clipping.index]
   }
 
+  claim has_each(result, marks, passage, letter) and has_none_twice(result)
+
   var clippings = List<Clipping>()
   for index, mark in marks {
     if mark.letter == letter { clippings.push(Clipping { passage, index, mark }) }
@@ -32,26 +34,55 @@ spec fn is_from(source: Letter, clipping: Clipping) -> Bool {
     and source.passage(clipping.passage).get(clipping.index) == clipping.mark
 }
 
+// Each use of the letter in this passage has been lifted out.
+spec fn has_each(clippings: [Clipping], marks: [Mark], passage: Int, letter: u8) -> Bool {
+  every index in 0..marks.size {
+    marks[index].letter != letter
+      or any clipping in clippings { clipping.passage == passage and clipping.index == index }
+  }
+}
+
+spec fn has_none_twice(clippings: [Clipping]) -> Bool {
+  every later in 0..clippings.size {
+    every earlier in 0..later {
+      (one, other) = (clippings[earlier], clippings[later])
+      one.passage != other.passage or one.index != other.index
+    }
+  }
+}
+
+// Each clipping is the stack's letter, and really is the mark at the spot that it names. Nothing
+// that the forger wrote is ever held up as genuine, and no line is compared with itself.
+spec fn Stack.is_honest(self, source: Letter, place: Place) -> Bool {
+  (every clipping in @questioned {
+    is_from(source, clipping) and clipping.mark.letter == @letter and clipping.passage == place
+  })
+    and every clipping in @genuine {
+      is_from(source, clipping)
+        and clipping.mark.letter == @letter
+        and clipping.passage != place
+        and clipping.passage != source.forged
+    }
+}
+
+spec fn Stack.is_complete(self, source: Letter, place: Place) -> Bool {
+  has_each(@questioned, source.postscripts[place], place, @letter)
+    and has_each(@genuine, source.note, note_passage, @letter)
+    and every other in 0..source.postscripts.size {
+      other == place
+        or other == source.forged
+        or has_each(@genuine, source.postscripts[other], other, @letter)
+    }
+}
+
 fn Stack.new(source: Letter, place: Place, letter: u8) -> Stack {
-  claim every clipping in result.questioned {
-    clipping.mark.letter == letter and clipping.passage == place
-  }
+  claim result.letter == letter
+  claim result.is_honest(source, place)
+  claim result.is_complete(source, place)
+  claim has_none_twice(result.questioned) and has_none_twice(result.genuine)
 
-  // Each clipping really is the mark at the spot that it names.
-  claim every clipping in result.questioned { is_from(source, clipping) }
-  claim every clipping in result.genuine { is_from(source, clipping) }
-
-  // Nothing that the forger wrote is ever held up as genuine.
-  claim every clipping in result.genuine {
-    clipping.mark.letter == letter
-      and clipping.passage != place
-      and clipping.passage != source.forged
-  }
-
-  // A letter from the forgery always has something to be compared with.
-  claim if place == source.forged and not result.questioned.is_empty() {
-    not result.genuine.is_empty()
-  }
+  // A questioned letter always has something to be compared with.
+  claim result.questioned.is_empty() or not result.genuine.is_empty()
 
   var genuine = clip(source.note, note_passage, letter)
   for other, marks in source.postscripts {
@@ -63,6 +94,27 @@ fn Stack.new(source: Letter, place: Place, letter: u8) -> Stack {
 
 // A stack for each letter of this postscript that shows the habit, with the commonest first.
 pub fn stacks(source: Letter, place: Place, habit: Habit) -> List<Stack> {
+  claim every stack in result { stack.is_honest(source, place) }
+  claim every stack in result { stack.is_complete(source, place) }
+  claim every stack in result {
+    has_none_twice(stack.questioned) and has_none_twice(stack.genuine)
+  }
+
+  // There's always something to show, and something to show it beside.
+  claim not result.is_empty()
+  claim every stack in result {
+    not stack.questioned.is_empty() and not stack.genuine.is_empty()
+  }
+
+  claim every stack in result { habit.shows_in(stack.letter) }
+  claim every mark in source.postscripts[place] {
+    if habit.shows_in(mark.letter) {
+      any stack in result { stack.letter == mark.letter }
+    }
+  }
+
+  claim every i in 1..result.size { result[i - 1].questioned.size >= result[i].questioned.size }
+
   all = habit.letters.bytes.map(letter => Stack(source, place, letter))
   all.filter(stack => not stack.questioned.is_empty()).sorted_by(stack => -stack.questioned.size)
 }
@@ -71,6 +123,11 @@ pub fn stacks(source: Letter, place: Place, habit: Habit) -> List<Stack> {
 pub type Finding = less | normal | more
 
 pub fn Stack.finding(self, habit: Habit, writer: Hand) -> Finding {
+  claim (result == :normal)
+    == every clipping in @questioned { writer.is_normal(habit, clipping.mark) }
+  claim (result == :less)
+    == any clipping in @questioned { clipping.mark.form.level(habit) < writer.least(habit) }
+
   levels = @questioned.map(clipping => clipping.mark.form.level(habit))
   if levels.any(level => level < writer.least(habit)) {
     :less
@@ -79,4 +136,25 @@ pub fn Stack.finding(self, habit: Habit, writer: Hand) -> Finding {
   } else {
     :normal
   }
+}
+
+// What the light table says is true of the whole line, whichever of its stacks is on the glass.
+pub proof fn findings_are_true(source: Letter, place: Place, habit: Habit, stack: Stack) {
+  require stacks(source, place, habit).has(stack)
+
+  // A line that Silas wrote is never called unlike his.
+  claim if place != source.forged { stack.finding(habit, source.writer) == :normal }
+  claim every mark in source.postscripts[place] {
+    match stack.finding(habit, source.writer) {
+      :less => mark.form.level(habit) < source.writer.least(habit)
+      :normal => source.writer.is_normal(habit, mark)
+      :more => mark.form.level(habit) > source.writer.most(habit)
+    }
+  }
+
+  marks = source.postscripts[place]
+  prove stack.is_honest(source, place) and not stack.questioned.is_empty()
+  prove every clipping in stack.questioned { marks.get(clipping.index) == clipping.mark }
+  prove marks.get(stack.questioned[0].index) == stack.questioned[0].mark
+  prove imitates(marks, habit, source.writer) or betrays(marks, habit, source.writer)
 }

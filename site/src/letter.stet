@@ -2,7 +2,7 @@
 import random { Rng }
 import ./habit { Habit }
 import ./hand { Hand, Mark, spells }
-import ./rivals { Rivals, clearance }
+import ./rivals { Rivals }
 import ./wording { Wording, postscript_count }
 
 // A postscript's place on the page, from the top.
@@ -25,17 +25,30 @@ pub type Letter {
   }
   // The forgery has letters that show a habit outside the true writer's normal range.
   claim any habit: Habit { betrays(@postscripts[@forged], habit, @writer) }
-  // Every letter in the forgery also appears in the genuine note.
-  claim every mark in @postscripts[@forged] {
-    any genuine in @note { genuine.letter == mark.letter }
+  // No habit of the forgery is only a little off, or off in only some of its letters.
+  claim every habit: Habit {
+    betrays(@postscripts[@forged], habit, @writer)
+      or imitates(@postscripts[@forged], habit, @writer)
+  }
+  // Every letter in the forgery also appears in the genuine note, and it has letters that show each
+  // habit. The same goes for the other postscripts, or the words would give it away.
+  claim every marks in @postscripts {
+    every mark in marks {
+      any genuine in @note { genuine.letter == mark.letter }
+    }
+  }
+  claim every marks in @postscripts {
+    every habit: Habit {
+      any mark in marks { habit.shows_in(mark.letter) }
+    }
   }
 
-// Some of the letters show this habit, and each one is well clear of the writer's normal range.
+// Some of the letters show this habit, and all are eight levels or more to one side of the writer's
+// normal range.
 pub spec fn betrays(marks: [Mark], habit: Habit, writer: Hand) -> Bool {
-  (any mark in marks { habit.shows_in(mark.letter) }) and every mark in marks {
-    level = mark.form.level(habit)
-    level <= writer.least(habit) - clearance or level >= writer.most(habit) + clearance
-  }
+  is_under = every mark in marks { mark.form.level(habit) <= writer.least(habit) - 8 }
+  is_over = every mark in marks { mark.form.level(habit) >= writer.most(habit) + 8 }
+  (any mark in marks { habit.shows_in(mark.letter) }) and (is_under or is_over)
 }
 
 pub spec fn imitates(marks: [Mark], habit: Habit, writer: Hand) -> Bool {
@@ -85,5 +98,7 @@ pub fn Letter.new(
 }
 
 pub fn Letter.passage(self, number: Int) -> [Mark] {
+  claim if 0 <= number < 5 { result == @postscripts[number] } else { result == @note }
+
   if number == note_passage { @note } else { @postscripts[number] }
 }
