@@ -94,6 +94,7 @@ fn Stack.new(source: Letter, place: Place, letter: u8) -> Stack {
 
 // A stack for each letter of this postscript that shows the habit, with the commonest first.
 pub fn stacks(source: Letter, place: Place, habit: Habit) -> List<Stack> {
+  claim never panics
   claim every stack in result { stack.is_honest(source, place) }
   claim every stack in result { stack.is_complete(source, place) }
   claim every stack in result {

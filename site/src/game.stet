@@ -111,6 +111,8 @@ pub proof fn streams_are_not_shared(game: Game, other: Game, one: Choice, anothe
 }
 
 pub fn Game.rivals(self) -> Rivals {
+  claim never panics
+
   var rng = random.stream(@seed, Choice.hands.stream)
   Rivals(@neighbor, edit rng)
 }

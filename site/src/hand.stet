@@ -23,10 +23,21 @@ pub fn Hand.new(usual: Form) -> Hand {
 }
 
 // The two ends of the writer's normal range.
-pub fn Hand.least(self, habit: Habit) -> Int { @usual.level(habit) - sway }
-pub fn Hand.most(self, habit: Habit) -> Int { @usual.level(habit) + sway }
+pub fn Hand.least(self, habit: Habit) -> Int {
+  claim result == @usual.level(habit) - 6
+
+  @usual.level(habit) - sway
+}
+
+pub fn Hand.most(self, habit: Habit) -> Int {
+  claim result == @usual.level(habit) + 6
+
+  @usual.level(habit) + sway
+}
 
 pub fn Hand.is_normal(self, habit: Habit, mark: Mark) -> Bool {
+  claim result == ((mark.form.level(habit) - @usual.level(habit)).abs() <= 6)
+
   @least(habit) <= mark.form.level(habit) <= @most(habit)
 }
 

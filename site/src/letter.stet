@@ -17,7 +17,7 @@ pub type Letter {
   pub readonly postscripts: List<List<Mark>>,
   pub readonly forged: Place,
 }
-  claim @postscripts.size == postscript_count
+  claim @postscripts.size == 5
   // The true writer could have written everything but exactly one postscript.
   claim @writer.could_write(@note)
   claim every place in 0..postscript_count {
@@ -69,6 +69,7 @@ pub fn Letter.new(
   edit rng: Rng,
 ) -> Letter {
   proved require any habit: Habit { not learned.has(habit) }
+  claim never panics
   claim result.writer == rivals.writer and result.forged == forged
 
   // The words are the ones that were dealt, whichever postscript is forged.
