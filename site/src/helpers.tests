@@ -56,3 +56,16 @@ pub fn after_lessons(start: Game, habits: [Habit]) -> Game {
 
   game
 }
+
+// Puts another game in a tab that's already open.
+pub fn switch_to(tab: BrowserTab, game: Game) {
+  tab.store(:local, "game", json.encode(game))
+  tab.reload()
+}
+
+pub fn after_miss(start: Game) -> Game {
+  var game = copy start
+  game.accuse((letter_of(game).forged + 1) % 5)
+  game.move_on()
+  game
+}
