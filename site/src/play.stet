@@ -53,15 +53,22 @@ pub fn look_at(chosen: Habit?) {
 pub fn stack_letter(chosen: u8) { @focus.stacked_letter = chosen }
 pub fn examine(place: Place) { @focus.is_on_accused = place == @accused }
 
-pub fn accuse() {
-  place = @suspect else return
-  @saved.change(game => game.accuse(place))
+// A tab that was frozen may have missed another tab's moves. A move that was meant for what it
+// still shows is then dropped, and the tab catches up.
+fn make_move(move: pure fn(edit Game)) {
+  shown = copy @current
+  @saved.change(game => if game == shown { move(edit game) })
 }
 
-pub fn teach(named: Habit) { @saved.change(game => game.teach(named)) }
+pub fn accuse() {
+  place = @suspect else return
+  make_move(game => game.accuse(place))
+}
+
+pub fn teach(named: Habit) { make_move(game => game.teach(named)) }
 
 pub fn move_on() {
-  @saved.change(game => game.move_on())
+  make_move(game => game.move_on())
   @focus = Focus {}
 }
 

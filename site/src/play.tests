@@ -1,0 +1,48 @@
+import json
+import test_tabs { BrowserTab, css, open_tab }
+import ./helpers { after_lessons, after_miss, hearts, letter_of, open_game, postscript, switch_to }
+
+with test_tabs
+
+// The first letter of this game has its forgery at no. 2.
+const opening = Game(11, :pruitt)
+
+fn saved_game(tab: BrowserTab) -> Game {
+  json.try_decode<Game>(tab.stored(:local, "game") else "") else panic("no game is saved")
+}
+
+// A tab that's frozen, or in the back/forward cache, doesn't hear of another tab's moves.
+fn play_elsewhere(tab: BrowserTab, game: Game) {
+  tab.store(:local, "game", json.encode(game), is_heard: false)
+}
+
+fn accused_at(from: Game, place: Place) -> Game {
+  var game = copy from
+  game.accuse(place)
+  game
+}
+
+test "an accusation from a tab that has fallen behind doesn't land on a letter that it never showed" {
+  tab = open_game(opening)
+  tab.click(postscript(1))
+  ahead = after_miss(opening)
+  play_elsewhere(tab, ahead)
+  tab.click("Accuse no. 2")
+  expect saved_game(tab) == ahead
+  expect tab.texts(css("#headline")) == ["Letter 2 has crossed the courtyard."]
+  expect tab.is_disabled("Accuse") and hearts(tab) == "2 of 3 hearts left"
+}
+
+test "nor does such a tab name a habit for a later catch, or skip a verdict that it never showed" {
+  later = after_lessons(opening, [:dots])
+  forged = letter_of(later).forged
+  tab = open_game(accused_at(opening, 1))
+  play_elsewhere(tab, accused_at(later, forged))
+  tab.click("“It was the slant!”")
+  expect saved_game(tab) == accused_at(later, forged)
+
+  switch_to(tab, accused_at(opening, 0))
+  play_elsewhere(tab, accused_at(later, (forged + 1) % 5))
+  tab.click("Next letter")
+  expect saved_game(tab) == accused_at(later, (forged + 1) % 5)
+}
