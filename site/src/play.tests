@@ -46,3 +46,22 @@ test "nor does such a tab name a habit for a later catch, or skip a verdict that
   tab.click("Next letter")
   expect saved_game(tab) == accused_at(later, (forged + 1) % 5)
 }
+
+test "each first visit and each new game has a seed of its own, so the picks can't be learned" {
+  set_time_limit(120s)
+  var seeds = Set<Int>()
+  for browser in ["one", "another"] {
+    tab = open_tab("/", browser: browser)
+    helpers.accuse(tab, 0)
+    seeds.add(saved_game(tab).seed)
+    for neighbor in Neighbor.all {
+      tab.click("New game")
+      tab.click("Play against {neighbor.called}")
+      game = saved_game(tab)
+      expect game == Game(game.seed, neighbor)
+      seeds.add(game.seed)
+    }
+  }
+
+  expect seeds.size == 8
+}

@@ -1,7 +1,11 @@
 import test_tabs { BrowserTab, css }
+import ./evidence { Finding }
 import ./game { Game }
 import ./hand { Mark }
-import ./helpers { accuse, letter_of, open_game, paths_of }
+import ./helpers {
+  accuse, after_lessons, after_miss, drawn_passage, letter_of, open_game, paths_of,
+}
+import ./rivals { Neighbor }
 
 with test_tabs
 
@@ -86,4 +90,38 @@ test "after a mistake, both the forgery and the innocent line can be examined" {
   expect tab.texts(css("#piles text")) == ["Silas × 11", "No. 4 × 2", "stacked"]
   tab.click("Forgery")
   expect tab.name_of(css("#piles")) == "Each f of no. 2, stacked on Silas’s"
+}
+
+test "late in a game, the verdict names the real forgery and measures each habit truly" {
+  set_time_limit(120s)
+  (neighbor, seed) = each((Neighbor.finch, 3), (Neighbor.vesper, 4))
+  game = after_lessons(after_miss(Game(seed, neighbor)), [:tails, :slant, :dots])
+  (source, own) = (letter_of(game), game.rivals().neighbor.usual)
+  (forged, innocent) = (source.forged + 1, (source.forged + 2) % 5 + 1)
+  tab = open_game(game)
+  accuse(tab, innocent - 1)
+  expect tab.is_visible("{neighbor.called} got away with no. {forged}, and Posy loses heart.")
+  expect tab.texts(css(".postscript:nth-of-type({forged}) .stamp")) == ["Forged"]
+  expect tab.texts(css(".postscript:nth-of-type({innocent}) .stamp")) == ["Genuine"]
+  expect tab.count(css(".stamp")) == 2
+  expect drawn_passage(tab, 5, source.note) == paths_of(source.note)
+
+  for habit in Habit.all {
+    (theirs, his) = (own.level(habit), source.writer.usual.level(habit))
+    finding: Finding = if habit is :tails | :slant | :dots {
+      :normal
+    } else if theirs < his {
+      :less
+    } else {
+      :more
+    }
+
+    tab.click(habit.title)
+    tab.click("Forgery")
+    expect tab.texts(css(".remark")) == ["No. {forged} {report.remark(habit, finding)}"]
+    expect tab.texts(css(".figures .genuine"))
+      == ["Silas’s range: {report.range(habit, his - 6, his + 6)}"]
+    tab.click("Your pick")
+    expect tab.texts(css(".remark")) == ["No. {innocent} {report.remark(habit, :normal)}"]
+  }
 }
