@@ -3,6 +3,7 @@ import random
 import ./game { Game }
 import ./habit { Habit }
 import ./hand { Mark }
+import ./letter { imitates }
 
 pub const attempt_count = 4
 
@@ -19,6 +20,13 @@ table phrase(habit: Habit) -> Str {
 
 // The game has already learned the habit, so the last attempt is in the next forgery's hand.
 pub fn Drill.new(game: Game, habit: Habit) -> Drill {
+  claim game.rivals().writer.could_write(result.model)
+  claim result.attempts.size == attempt_count
+
+  // The habit starts out as the neighbor's own, and by dawn it's as the next forgery will have it.
+  claim imitates(result.attempts[0], habit, game.rivals().neighbor)
+  claim game.rivals().forging_hand(game.learned).could_write(result.attempts[attempt_count - 1])
+
   rivals = game.rivals()
   (before, after) = (rivals.neighbor, rivals.forging_hand(game.learned))
   var rng = random.new(game.round()), attempts = List<List<Mark>>()

@@ -12,6 +12,14 @@ const last_hope = "Dearest Posy,\nYou have stopped answering, and I cannot think
   + "shall fold this one into a dart, and hope for a fair wind.\nStill yours, Silas"
 
 pub fn Farewell.new(game: Game) -> Farewell {
+  // A forger who confesses has learned all of Silas's hand, so either ending's note is in it.
+  claim game.rivals().writer.could_write(result.note)
+  claim if game.is_won() {
+    game.rivals().neighbor.could_write(result.postscript)
+  } else {
+    game.rivals().forging_hand(game.learned).could_write(result.postscript)
+  }
+
   rivals = game.rivals()
   forger = rivals.forging_hand(game.learned)
   var rng = random.new(game.round())

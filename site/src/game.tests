@@ -195,6 +195,9 @@ test "a save is accepted exactly when play can reach it" {
   // night of practice. Each of the first can be lost, and each of the rest won in three ways.
   expect reachable.size == 1237 * 3 * 6 + (1236 + 720) * 3 + 1237 + 720 * 3
   expect accepted == reachable.size
+  for save in reachable {
+    expect json.try_decode<Game>(save).map(game => json.encode(game)) == save
+  }
 }
 
 test "neither a postscript's words nor its place make it likelier to be the forgery" {
