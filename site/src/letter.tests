@@ -38,3 +38,26 @@ test "the words stay put when another postscript is the forged one" (
   words = sample(seed, [], one).postscripts.map(marks => transcript(marks))
   expect words == sample(seed, [], other).postscripts.map(marks => transcript(marks))
 }
+
+// How each character of a line departs from the first one, in size and in each habit.
+fn wobble(marks: [Mark]) -> List<(Int, List<Int>)> {
+  first = marks[0].form
+  marks.map(
+    mark => (mark.swell, Habit.all.map(habit => mark.form.level(habit) - first.level(habit)))
+  )
+}
+
+test "every line varies naturally, and just as much when it's the forged one" (
+  seed: Int,
+  one: Place,
+  other: Place,
+) {
+  (letter, twin) = (sample(seed, [:loops], one), sample(seed, [:loops], other))
+  for place, marks in letter.postscripts {
+    expect wobble(marks) == wobble(twin.postscripts[place])
+    expect marks.any(mark => mark.swell != marks[0].swell)
+    for habit in Habit.all {
+      expect marks.any(mark => mark.form.level(habit) != marks[0].form.level(habit))
+    }
+  }
+}
