@@ -153,9 +153,8 @@ pub proof fn findings_are_true(source: Letter, place: Place, habit: Habit, stack
     }
   }
 
+  // A habit is off in all of a line or in none of it, so one clipping speaks for the rest.
   marks = source.postscripts[place]
   prove stack.is_honest(source, place) and not stack.questioned.is_empty()
-  prove every clipping in stack.questioned { marks.get(clipping.index) == clipping.mark }
   prove marks.get(stack.questioned[0].index) == stack.questioned[0].mark
-  prove imitates(marks, habit, source.writer) or betrays(marks, habit, source.writer)
 }

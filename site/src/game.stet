@@ -35,6 +35,11 @@ pub type Game {
   // No move changes who's playing, or gives either of them a new hand.
   claim every method { @seed == old @seed and @neighbor == old @neighbor }
   claim every method { @rivals() == old @rivals() }
+  // A letter that's put away adds one to the count, so it never comes back.
+  claim every method {
+    is_put_away = old @stage is :accused(_) and @stage is not :accused(_)
+    @round() == old @round() + (if is_put_away { 1 } else { 0 })
+  }
   // No move wins back a heart, makes the forger forget, or reopens a game that's over.
   claim every method { @hearts() <= old @hearts() }
   claim every method {
