@@ -32,35 +32,70 @@ move. It can be played by keyboard, and its words can be read aloud, but the puz
 - A neighbor starts out different in all six habits, so any habit that isn't copied yet is a true
   answer to "What gave it away?". One that's already copied can't be named again.
 - A forger who had learned every habit would leave nothing to find, so the sixth lesson ends the game.
+- A save that can't be read, or that play couldn't have reached, gives way to a new game. Any whole
+  number will do as its seed.
+- If a tab has missed another tab's moves, its next move is dropped, and it shows the newer game.
 
 ## The rules, and how they're checked
 
 Each written character has a level from 0 to 100 for each habit. A writer's normal range is six
 levels either side of their usual one.
 
-**Proved, for every letter of every game** (letter.stet and game.stet):
+**Proved of every letter of every game** (letter.stet and game.stet):
 
 - There are five postscripts. The note and four of them are wholly within Silas's normal range, and
   exactly one isn't.
-- The forgery has letters that show each habit that its writer hasn't learned, and all of them are at
-  least eight levels outside that range. There's always at least one such habit.
-- Every character in the forgery also appears in the genuine note.
+- For each habit that the forger hasn't learned, the forgery is in the neighbor's own range, and all
+  of it is at least eight levels to one side of Silas's. There's always at least one such habit.
+- Every postscript has letters that show each habit, and all its characters appear in the note.
 - The words are the ones that were dealt, whichever postscript is forged.
-- Naming a habit after a true accusation adds that habit alone to what the forger has learned, and
-  later forgeries keep it within Silas's range.
-- A second accusation of the same letter changes nothing.
+- Which one is forged follows from the seed and the letter's number alone. The neighbor has no say
+  in it, and nor does how the earlier letters went.
 
-It's also proved that a stack holds just one letter of the alphabet, that nothing from the forgery
-is stacked as Silas's, and that a forged letter always has a genuine one to go with it
-(evidence.stet).
+**Proved of every move** (game.stet):
+
+- Silas's hand and the neighbor's own stay the same all through a game.
+- An accusation leaves the letter as it was. It costs one of three hearts if it's wrong, and nothing
+  if it's right. A second accusation of the same letter changes nothing.
+- After a true accusation there's always a habit to name. Naming it adds that habit alone to what
+  the forger has learned, and later forgeries keep it within Silas's range.
+- No letter or lesson can be skipped, no heart comes back, and no lesson is forgotten.
+- A game has at most eight letters. It ends won with all six habits exposed, or lost with no hearts
+  left, and never both. No move changes it after that.
+
+**Proved of the light table's stacks, for any line and any habit** (evidence.stet):
+
+- There's a stack for each letter of the line that shows the habit, and none for another letter.
+  The commonest comes first, and there's always at least one.
+- A stack has each use of its letter in that line, and each of Silas's uses elsewhere, just once.
+  Neither side is ever empty, and nothing from the forgery is stacked as Silas's.
+- A finding of less, normal or more is true of the whole line, so Silas's lines are always normal.
+
+It's also proved that the forger's practice takes the habit from their own range to that of the next
+forgery (drill.stet), and whose hand writes each ending (farewell.stet).
+
+**Where the proofs stop.** They're about levels and moves, and none covers the pen, the views, or
+play.stet, which hands the game to the views and saves it. They hold for calls that return. Making
+the hands, writing a letter from its words and stacking it are proved not to panic, but dealing the
+words is only tested for that.
+
+**Checked as it runs:** a save is tested against the claims on `Game` each time that it's read.
 
 **Only tested:**
 
-- That the forged line is picked independently of the wording. The two come from separate streams of
-  random numbers, and a test counts how often each wording and each place is forged in 8,000 games.
+- That the forged line is a fair pick. It's counted in 5,000 games for each neighbor and each mix of
+  lessons and misses. For each of the eight letters, 10,000 games show no hint of it in the words,
+  the earlier picks or Silas's hand. A bias of a few points in a hundred could pass, or of more if
+  it goes with just one line.
+- That only the handwriting sets the forgery apart before an accusation. At three points in a game,
+  pages that are forged at each of the five places are compared, element by element. That covers a
+  fixed list of attributes (disguise.tests), so add any new one to it.
+- That a forgery varies as naturally as the other lines, and that each new game has a new seed.
+- That the saves which are accepted are just those that play can reach. For one seed and neighbor,
+  the test tries every order of lessons with every stage and count of misses.
 - That the pen draws each habit at the size that its level says. A test measures the curves.
-- That a stack is complete, and that the page draws the right strokes, figures and remarks.
-- Hearts, winning and losing, saving, a second tab, the keyboard and a phone's screen.
+- That the page draws the right strokes, stamps, hearts, figures and remarks.
+- Saving, a second tab, the keyboard and a phone's screen.
 
 Whether a difference can be seen by eye was judged from pictures, and isn't checked.
 
