@@ -65,3 +65,12 @@ test "each first visit and each new game has a seed of its own, so the picks can
 
   expect seeds.size == 8
 }
+
+test "an old ending left open in a tab doesn't wipe out the game that's been played since" {
+  tab = open_game(after_lessons(opening, Habit.all))
+  since = after_lessons(Game(5, :finch), [:slant, :loops, :joins, :tails])
+  play_elsewhere(tab, since)
+  tab.click("Play against Mrs. Pruitt")
+  expect saved_game(tab) == since
+  expect tab.texts(css("#headline")) == ["Letter 5 has crossed the courtyard."]
+}
