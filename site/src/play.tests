@@ -74,3 +74,46 @@ test "an old ending left open in a tab doesn't wipe out the game that's been pla
   expect saved_game(tab) == since
   expect tab.texts(css("#headline")) == ["Letter 5 has crossed the courtyard."]
 }
+
+// One game for each screen that the page can show.
+fn every_screen() -> List<Game> {
+  var practicing = accused_at(opening, 1)
+  practicing.teach(:dots)
+  won = after_lessons(opening, Habit.all)
+  lost = after_miss(after_miss(after_miss(opening)))
+  [opening, accused_at(opening, 1), accused_at(opening, 0), practicing, won, lost]
+}
+
+// Another game at the same stage, so that the rules alone wouldn't refuse a move in it.
+fn twin_of(game: Game) -> Game {
+  json.try_decode<Game>(json.encode(game).replace("pruitt", "finch")) else panic("it's reachable")
+}
+
+// `show` brings up the buttons, and each is then pressed in a tab that has just fallen behind.
+fn expect_no_button_moves(tab: BrowserTab, shown: Game, buttons: Str, show: fn()) {
+  show()
+  labels = tab.texts(css(buttons))
+  expect labels.size >= 2
+  for label in labels {
+    play_elsewhere(tab, twin_of(shown))
+    tab.click(css(buttons, text: label))
+    expect saved_game(tab) == twin_of(shown)
+    switch_to(tab, shown)
+    show()
+  }
+}
+
+test "no button on any screen changes a saved game that its tab hasn't shown" {
+  set_time_limit(180s)
+  shown = each(every_screen())
+  tab = open_game(shown)
+  expect_no_button_moves(tab, shown, "button:enabled", () => {
+    if shown.stage is :reading { tab.click(postscript(1)) }
+  })
+}
+
+test "nor does any button in the New game dialog" {
+  set_time_limit(120s)
+  tab = open_game(opening)
+  expect_no_button_moves(tab, opening, "dialog button", () => tab.click("New game"))
+}
