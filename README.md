@@ -35,6 +35,7 @@ move. It can be played by keyboard, and its words can be read aloud, but the puz
 - A save that can't be read, or that play couldn't have reached, gives way to a new game. Any whole
   number will do as its seed.
 - If a tab has missed another tab's moves, its next move is dropped, and it shows the newer game.
+  Starting a new game counts as a move.
 
 ## The rules, and how they're checked
 

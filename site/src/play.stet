@@ -73,7 +73,8 @@ pub fn move_on() {
 }
 
 pub fn start(neighbor: Neighbor) {
-  @saved.set(Game(fresh_seed(), neighbor))
+  fresh = Game(fresh_seed(), neighbor)
+  make_move(game => game = copy fresh)
   @focus = Focus {}
   Window.focus("headline")
 }

@@ -82,3 +82,12 @@ test "the game goes on when the browser can't save it" {
   tab.click("Next letter")
   expect hearts(tab) == "2 of 3 hearts left" and tab.is_disabled("Accuse")
 }
+
+test "a new game can be started when the browser can't save it" {
+  tab = open_game(start)
+  tab.set_storage_full(true)
+  accuse(tab, 0)
+  tab.click("New game")
+  tab.click("Play against Mr. Finch")
+  expect hearts(tab) == "3 of 3 hearts left" and tab.has_text(css(".story"), "Mr. Finch")
+}
