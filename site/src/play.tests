@@ -117,3 +117,10 @@ test "nor does any button in the New game dialog" {
   tab = open_game(opening)
   expect_no_button_moves(tab, opening, "dialog button", () => tab.click("New game"))
 }
+
+test "a reload doesn't swap the first letter of a first visit for another" {
+  tab = open_tab("/")
+  before = tab.screen()
+  tab.reload()
+  expect tab.screen() == before
+}
