@@ -124,3 +124,34 @@ test "a reload doesn't swap the first letter of a first visit for another" {
   tab.reload()
   expect tab.screen() == before
 }
+
+fn expect_kept(tab: BrowserTab) {
+  shown = tab.screen()
+  other = open_tab("/")
+  expect other.screen() == shown
+  other.close()
+  tab.reload()
+  expect tab.screen() == shown
+}
+
+test "from a first visit on, a reload or a second tab shows the game that's on the screen" {
+  set_time_limit(120s)
+  tab = open_tab("/")
+  expect_kept(tab)
+  for is_right in [true, false] {
+    forged = letter_of(saved_game(tab)).forged
+    helpers.accuse(tab, if is_right { forged } else { (forged + 1) % 5 })
+    expect_kept(tab)
+    if is_right {
+      tab.click("“It was the slant!”")
+      expect_kept(tab)
+    }
+
+    tab.click("Next letter")
+    expect_kept(tab)
+  }
+
+  tab.click("New game")
+  tab.click("Play against Mr. Finch")
+  expect_kept(tab)
+}
