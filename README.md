@@ -22,8 +22,9 @@ been tried only in Chromium.
    so each letter has one clue fewer than the last. It pays to save the obvious habits for the end.
 
 Expose all six habits to win. Three wrong accusations lose. New game generates new hands, and offers
-three neighbors whose habits are ever closer to Silas's. The game is saved in the browser at each
-move. It can be played by keyboard, and its words can be read aloud, but the puzzle needs sight.
+three neighbors whose habits are ever closer to Silas's. The game is saved in the browser as it
+starts and at each move. It can be played by keyboard, and its words can be read aloud, but the
+puzzle needs sight.
 
 ## What the brief left open
 
@@ -32,8 +33,8 @@ move. It can be played by keyboard, and its words can be read aloud, but the puz
 - A neighbor starts out different in all six habits, so any habit that isn't copied yet is a true
   answer to "What gave it away?". One that's already copied can't be named again.
 - A forger who had learned every habit would leave nothing to find, so the sixth lesson ends the game.
-- A save that can't be read, or that play couldn't have reached, gives way to a new game. Any whole
-  number will do as its seed.
+- A save that can't be read, or that play couldn't have reached, gives way to a new game, which
+  replaces it at the first move. Any 64-bit whole number will do as a seed.
 - If a tab has missed another tab's moves, its next move is dropped, and it shows the newer game.
   Starting a new game counts as a move.
 

@@ -11,6 +11,12 @@ fn fresh_seed() -> Int { Random.below(1_000_000_000) }
 var first_game = Game(fresh_seed(), :pruitt)
 live saved = storage.slot("game", @first_game, on.outside_change: @focus = Focus {})
 
+// A first game is saved before any move, so that a reload or a second tab has the same letter. A
+// save that can't be read may be a newer page's, so it stays until the player makes a move.
+task keep_first_game {
+  if @saved.found is none and not @saved.is_unreadable { @saved.set(@first_game) }
+}
+
 pub live current = @saved.value
 pub live letter = @current.letter()
 pub live accused: Place? = if @current.stage is :accused(place) { place } else { none }

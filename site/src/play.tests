@@ -155,3 +155,10 @@ test "from a first visit on, a reload or a second tab shows the game that's on t
   tab.click("Play against Mr. Finch")
   expect_kept(tab)
 }
+
+test "just opening the page doesn't replace a save that it can't read" {
+  tab = open_tab("/")
+  tab.store(:local, "game", "from a newer page")
+  tab.reload()
+  expect tab.is_disabled("Accuse") and tab.stored(:local, "game") == "from a newer page"
+}
