@@ -1,6 +1,6 @@
 import test_tabs { BrowserTab, css }
 import ./game { Game }
-import ./helpers { accuse, after_lessons, drawn_passage, open_game, paths_of }
+import ./helpers { accuse, after_lessons, drawn_passage, letter_of, open_game, paths_of }
 
 with test_tabs
 
@@ -51,4 +51,14 @@ test "the cards are in Silas's usual hand, and say which habits have been copied
   usual = start.rivals().writer.usual
   bell = "bell".bytes.map(letter => Mark { letter, form: usual })
   expect drawn_passage(tab, 7, bell) == paths_of(bell)
+}
+
+test "the light table exposes the difference even if the last card studied was a copied one" {
+  game = after_lessons(start, [:loops])
+  forged = letter_of(game).forged
+  tab = open_game(game)
+  tab.click("Loops, copied")
+  accuse(tab, (forged + 1) % 5)
+  expect tab.texts(css(".remark"))
+    == ["No. {forged + 1} leans less to the right than Silas ever does."]
 }
