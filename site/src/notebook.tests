@@ -1,6 +1,6 @@
 import test_tabs { BrowserTab, css }
 import ./game { Game }
-import ./helpers { accuse, after_lessons, drawn_passage, letter_of, open_game, paths_of }
+import ./helpers { accuse, after_lessons, drawn_passage, letter_of, open_game, paths_of, switch_to }
 
 with test_tabs
 
@@ -61,4 +61,19 @@ test "the light table exposes the difference even if the last card studied was a
   accuse(tab, (forged + 1) % 5)
   expect tab.texts(css(".remark"))
     == ["No. {forged + 1} leans less to the right than Silas ever does."]
+}
+
+test "whichever card is studied, the light table opens on a habit that gives the forgery away" {
+  set_time_limit(120s)
+  game = after_lessons(start, [:slant, :tails, :dots])
+  accused = (letter_of(game).forged + each(0, 1)) % 5
+  tab = open_game(game)
+  for studied in Habit.all {
+    switch_to(tab, game)
+    tab.click(css(".cards button", showing: studied.title))
+    accuse(tab, accused)
+    opened = tab.texts(css("[role=tab][aria-selected=true]"))
+    expect opened == [if game.learned.has(studied) { "Loops" } else { studied.title }]
+    expect tab.has_text(css(".remark"), "than Silas ever")
+  }
 }
