@@ -68,6 +68,9 @@ fn make_move(move: pure fn(edit Game)) {
 
 pub fn accuse() {
   place = @suspect else return
+
+  // The light table opens on the habit being studied, but a copied one would expose nothing.
+  if @studied is some(studied) and @current.learned.has(studied) { look_at(none) }
   make_move(game => game.accuse(place))
 }
 
