@@ -1,4 +1,4 @@
-import test_tabs { css, open_tab }
+import test_tabs { css, open_tab, wait }
 import ./game { Game }
 import ./helpers { accuse, hearts, open_game, postscript }
 
@@ -90,4 +90,13 @@ test "a new game can be started when the browser can't save it" {
   tab.click("New game")
   tab.click("Play against Mr. Finch")
   expect hearts(tab) == "3 of 3 hearts left" and tab.has_text(css(".story"), "Mr. Finch")
+}
+
+test "the Forged stamp doesn't hide the end of a line that fills the paper" {
+  tab = open_game(Game(5, :pruitt))
+  tab.resize(390, 800)
+  accuse(tab, 0)
+  wait(1s)
+  stamp = tab.bounding_box(css(".forged .stamp"))
+  expect tab.bounding_boxes(css(".forged svg")).count(word => word.overlaps(stamp)) == 0
 }
