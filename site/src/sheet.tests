@@ -1,6 +1,6 @@
 import test_tabs { css, open_tab, wait }
 import ./game { Game }
-import ./helpers { accuse, hearts, open_game, postscript }
+import ./helpers { accuse, hearts, letter_of, open_game, postscript }
 
 with test_tabs
 
@@ -99,4 +99,19 @@ test "the Forged stamp doesn't hide the end of a line that fills the paper" {
   wait(1s)
   stamp = tab.bounding_box(css(".forged .stamp"))
   expect tab.bounding_boxes(css(".forged svg")).count(word => word.overlaps(stamp)) == 0
+}
+
+test "no stamp covers a word of any line, on any size of screen" {
+  set_time_limit(120s)
+  var game = Game(each(0..6), :pruitt)
+  game.accuse((letter_of(game).forged + 1) % 5)
+  tab = open_game(game)
+  tab.set_reduced_motion(true)
+  for width in [320, 390, 600, 1024, 1366] {
+    tab.resize(width, 768)
+    words = tab.bounding_boxes(css(".paper svg"))
+    stamps = tab.bounding_boxes(css(".stamp"))
+    expect stamps.size == 2
+    expect words.count(word => stamps.any(stamp => stamp.overlaps(word))) == 0
+  }
 }
