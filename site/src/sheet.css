@@ -70,14 +70,21 @@ input:disabled { cursor: default }
 .cleared { color: var(--green-ink) }
 .cleared .numeral { background: var(--green-ink) }
 
+/* A stamp wraps as one more word would, so it never lands on the handwriting. */
+.line {
+  display: flex;
+  flex-wrap: wrap;
+  align-items: center;
+}
+
+.line:has(.stamp) :global(.passage),
+.line:has(.stamp) :global(.paragraph) { display: contents }
+
 .stamp {
-  position: absolute;
-  right: -2.2cqw;
-  bottom: 0.5em;
+  margin: 0.5em -2.2cqw 1em auto;
   padding: 0.1em 0.5em;
   border: 3px double;
   border-radius: 4px;
-  background: var(--paper);
   color: inherit;
   font-size: 1.15em;
   letter-spacing: 0.14em;

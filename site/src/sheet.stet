@@ -51,12 +51,14 @@ view Postscript(letter: Letter, place: Place, accused: Place?) {
       on.change={play.mark_suspect(place)}
     />
     <span class="numeral" aria-hidden="true">{place + 1}</span>
-    <Passage marks={letter.postscripts[place]} name={place} spotlight={spotlight_for(place)}/>
-    if @is_forged {
-      <strong class="stamp">"Forged"</strong>
-    } else if @is_cleared {
-      <strong class="stamp">"Genuine"</strong>
-    }
+    <span class="line">
+      <Passage marks={letter.postscripts[place]} name={place} spotlight={spotlight_for(place)}/>
+      if @is_forged {
+        <strong class="stamp">"Forged"</strong>
+      } else if @is_cleared {
+        <strong class="stamp">"Genuine"</strong>
+      }
+    </span>
   </label>
 }
 
