@@ -1,4 +1,4 @@
-import test_tabs { css, open_tab, wait }
+import test_tabs { BrowserTab, becomes_true, css, open_tab, wait }
 import ./game { Game }
 import ./helpers { accuse, hearts, letter_of, open_game, postscript }
 
@@ -114,4 +114,20 @@ test "no stamp covers a word of any line, on any size of screen" {
     expect stamps.size == 2
     expect words.count(word => stamps.any(stamp => stamp.overlaps(word))) == 0
   }
+}
+
+// Whether the line shows from top to bottom, with the Accuse bar clear of it.
+fn is_in_sight(tab: BrowserTab, place: Int) -> Bool {
+  (line, bar) = (tab.bounding_box(postscript(place)), tab.bounding_box(css("form footer")))
+  line.y > -1 and line.y + line.height < bar.y + 1
+}
+
+test "in a small window, the Accuse bar doesn't hide the last line when the keys go down to it" {
+  set_time_limit(60s)
+  tab = open_game(start)
+  tab.resize(390, 700)
+  tab.press_in(postscript(0), "space")
+  for _ in 0..4 { tab.press("down") }
+  expect tab.is_checked(postscript(4))
+  expect becomes_true(2s, () => is_in_sight(tab, 4))
 }
