@@ -131,3 +131,18 @@ test "in a small window, the Accuse bar doesn't hide the last line when the keys
   expect tab.is_checked(postscript(4))
   expect becomes_true(2s, () => is_in_sight(tab, 4))
 }
+
+test "each line that the keys mark is in sight, going down or up, in any window" {
+  set_time_limit(120s)
+  (width, height) = each((320, 568), (390, 700), (683, 384), (1366, 500))
+  tab = open_game(start)
+  tab.resize(width, height)
+  tab.press_in(postscript(0), "space")
+  for (key, places) in [("down", [1, 2, 3, 4, 0]), ("up", [4, 3, 2, 1, 0])] {
+    for place in places {
+      tab.press(key)
+      expect tab.is_checked(postscript(place))
+      expect becomes_true(2s, () => is_in_sight(tab, place))
+    }
+  }
+}
