@@ -39,6 +39,8 @@ input {
   margin: 0;
   opacity: 0;
   cursor: pointer;
+  /* The keys scroll a line clear of the footer, which sticks to the bottom of the window. */
+  scroll-margin-bottom: 6rem;
 }
 
 input:disabled { cursor: default }
