@@ -2,7 +2,7 @@
 import random
 import ./game { Game }
 import ./habit { Habit }
-import ./hand { Mark }
+import ./hand { Mark, spells }
 import ./letter { imitates }
 
 pub const attempt_count = 4
@@ -22,6 +22,10 @@ table phrase(habit: Habit) -> Str {
 pub fn Drill.new(game: Game, habit: Habit) -> Drill {
   claim game.rivals().writer.could_write(result.model)
   claim result.attempts.size == attempt_count
+
+  // The model and every attempt are the whole phrase.
+  claim spells(result.model, phrase(habit).bytes)
+  claim every marks in result.attempts { spells(marks, phrase(habit).bytes) }
 
   // The habit starts out as the neighbor's own, and by dawn it's as the next forgery will have it.
   claim imitates(result.attempts[0], habit, game.rivals().neighbor)

@@ -1,7 +1,7 @@
 // The last letter of a game, which has one postscript and no puzzle.
 import random
 import ./game { Game }
-import ./hand { Mark }
+import ./hand { Mark, spells }
 
 pub data Farewell { note: List<Mark>, postscript: List<Mark> }
 
@@ -12,6 +12,9 @@ const last_hope = "Dearest Posy,\nYou have stopped answering, and I cannot think
   + "shall fold this one into a dart, and hope for a fair wind.\nStill yours, Silas"
 
 pub fn Farewell.new(game: Game) -> Farewell {
+  claim spells(result.note, (if game.is_won() { confession } else { last_hope }).bytes)
+  claim not result.postscript.is_empty()
+
   // A forger who confesses has learned all of Silas's hand, so either ending's note is in it.
   claim game.rivals().writer.could_write(result.note)
   claim if game.is_won() {
