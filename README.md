@@ -12,12 +12,21 @@ been tried only in Chromium.
     stet prove          # proves the claims
     stet release        # writes the site to site/dist
 
+## Questions for the owner
+
+- **Should a forgery be able to stand out by wrapping?** The writing is sized to Silas's joins, so a
+  neighbor with longer joins can have the only postscript that runs onto a second row. In a laptop's
+  window, just one line wrapped in 7 of 100 first letters, and each time it was the forgery. Sizing
+  to the longest line would stop that, but would make the other habits smaller in those letters.
+- **Is Madame Vesper too hard on a phone?** Her loops and joins differ from Silas's by less than two
+  pixels there, so a last clue may need a pinch to zoom. Larger writing would mean more scrolling.
+
 ## How to play
 
 1. **Study** Silas's six habits: slant, loops, joins, tails, crossbars and dots. Pick a habit's card
    to light it up all through the letter.
 2. **Accuse** a postscript. Its letters, and Silas's matching ones, are lifted onto a light table,
-   stacked and measured.
+   stacked and measured. It opens on the habit that you were studying, unless that's been copied.
 3. **Say what gave it away.** The forger practices that habit overnight, and copies it from then on,
    so each letter has one clue fewer than the last. It pays to save the obvious habits for the end.
 
@@ -91,13 +100,16 @@ words is only tested for that.
   it goes with just one line.
 - That only the handwriting sets the forgery apart before an accusation. At three points in a game,
   pages that are forged at each of the five places are compared, element by element. That covers a
-  fixed list of attributes (disguise.tests), so add any new one to it.
-- That a forgery varies as naturally as the other lines, and that each new game has a new seed.
+  fixed list of attributes (disguise.tests), so add any new one to it. It doesn't cover layout.
+- That a forgery varies as naturally as the other lines, that each new game has a new seed, and
+  that the harder neighbors' habits are closer to Silas's.
 - That the saves which are accepted are just those that play can reach. For one seed and neighbor,
   the test tries every order of lessons with every stage and count of misses.
 - That the pen draws each habit at the size that its level says. A test measures the curves.
 - That the page draws the right strokes, stamps, hearts, figures and remarks.
-- Saving, a second tab, the keyboard and a phone's screen.
+- That a reload or a second tab shows the same game, and that no button in a tab that has fallen
+  behind changes the save.
+- The keyboard and a phone's screen, and that no stamp covers a word.
 
 Whether a difference can be seen by eye was judged from pictures, and isn't checked.
 

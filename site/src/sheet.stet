@@ -34,7 +34,7 @@ pub view Sheet(letter: Letter, accused: Place?) {
   </form>
 }
 
-// Long joins spread a line out, so such a hand is written smaller to keep a postscript on one line.
+// Long joins spread a line out, so the page is written smaller to keep each of Silas's on one row.
 fn fit(writer: Hand) -> F64 { 12.2 / (7.0 + pen.measure(:joins, writer.usual.joins)) }
 
 // Until there's an accusation, nothing but the handwriting sets the forgery apart.
