@@ -12,19 +12,10 @@ been tried only in Chromium.
     stet prove          # proves the claims
     stet release        # writes the site to site/dist
 
-## Questions for the owner
-
-- **Should a forgery be able to stand out by wrapping?** The writing is sized to Silas's joins, so a
-  neighbor with longer joins can have the only postscript that runs onto a second row. In a laptop's
-  window, just one line wrapped in 7 of 100 first letters, and each time it was the forgery. Sizing
-  to the longest line would stop that, but would make the other habits smaller in those letters.
-- **Is Madame Vesper too hard on a phone?** Her loops and joins differ from Silas's by less than two
-  pixels there, so a last clue may need a pinch to zoom. Larger writing would mean more scrolling.
-
 ## How to play
 
 1. **Study** Silas's six habits: slant, loops, joins, tails, crossbars and dots. Pick a habit's card
-   to light it up all through the letter.
+   to light it up all through the letter, or take up the magnifying glass.
 2. **Accuse** a postscript. Its letters, and Silas's matching ones, are lifted onto a light table,
    stacked and measured. It opens on the habit that you were studying, unless that's been copied.
 3. **Say what gave it away.** The forger practices that habit overnight, and copies it from then on,
@@ -35,6 +26,34 @@ three neighbors whose habits are ever closer to Silas's. The game is saved in th
 starts and at each move. It can be played by keyboard, and its words can be read aloud, but the
 puzzle needs sight.
 
+## The magnifying glass
+
+The glass is free, and is offered only before an accusation. It has six panes, which share one scale:
+Silas's note, and then the five postscripts. It shows no figure, gauge or remark.
+
+- It looks at the habit being studied, or else the first that isn't copied. Choosing a habit in it
+  picks that card, and selects the habit's first character. Copied habits are marked, and can be chosen.
+- It offers each character that shows the habit and occurs in a postscript. Those in the most
+  postscripts come first, with ties in alphabetical order.
+- A pane has the first two uses of the character in its passage, or the only one, stroke for stroke
+  as they are on the paper, with the habit's part lit. A pane with none says so.
+- Picking a postscript's pane marks that line. Accusing closes the glass, and Escape or Close keeps
+  the mark. Whether the glass is open isn't saved.
+- A small character is at least 24 pixels high in a 390×700 window, and 36 in 1366×768. In both,
+  the whole glass fits without scrolling.
+
+## Tracing paper
+
+A game has two sheets, and no sheet comes back. The ending says how many were used.
+
+- Trace spends one on the glass's habit. Until this letter's accusation, all the note's uses of a
+  character then lie under each one in the postscripts' panes, for every character of that habit.
+  Both sheets may go on one letter.
+- A habit can't be traced if it's already traced, if it's already copied, or if no sheets are left.
+  The button gives the first of those reasons that applies.
+- Tracing is a move, and is saved at once. It never changes a letter, the hearts or what the forger
+  learns. A game that was saved before there was tracing paper has both sheets.
+
 ## What the brief left open
 
 - A wrong accusation costs a heart and shows the real forgery. Nothing gave the forger away, so they
@@ -42,10 +61,13 @@ puzzle needs sight.
 - A neighbor starts out different in all six habits, so any habit that isn't copied yet is a true
   answer to "What gave it away?". One that's already copied can't be named again.
 - A forger who had learned every habit would leave nothing to find, so the sixth lesson ends the game.
+- A line may wrap because of its joins, even if only the forgery does, since that's handwriting too.
+- The writing on the paper keeps its size. On a phone, the glass is the way to see a small difference.
 - A save that can't be read, or that play couldn't have reached, gives way to a new game, which
   replaces it at the first move. Any 64-bit whole number will do as a seed.
 - If a tab has missed another tab's moves, its next move is dropped, and it shows the newer game.
-  Starting a new game counts as a move.
+  Starting a new game counts as a move. Catching up with another tab's move, even a tracing, closes
+  the glass, and drops the mark and the card.
 
 ## The rules, and how they're checked
 
