@@ -10,7 +10,8 @@ pub data Clipping { passage: Int, index: Int, mark: Mark }
 // elsewhere.
 pub data Stack { key letter: u8, questioned: List<Clipping>, genuine: List<Clipping> }
 
-fn clip(marks: [Mark], passage: Int, letter: u8) -> List<Clipping> {
+// Each use of a letter in a passage, from first to last.
+pub fn clip(marks: [Mark], passage: Int, letter: u8) -> List<Clipping> {
   claim result.size == marks.count(mark => mark.letter == letter)
   claim every clipping in result {
     clipping.passage == passage

@@ -69,3 +69,11 @@ pub fn after_miss(start: Game) -> Game {
   game.move_on()
   game
 }
+
+// The postscripts of this game's first letter are:
+//   1. P.S. Sunday night is for polishing boots.
+//   2. P.S. your aunt is hiding by the fountain.
+//   3. P.S. still waiting for my butter dish.
+//   4. P.S. kindly bring my good kettle back.
+//   5. P.S. your singing frightens the cat. (forged)
+pub const stocking_game = Game(77, :vesper)

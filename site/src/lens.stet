@@ -1,0 +1,60 @@
+// Finds the characters to set side by side under the magnifying glass. It goes by the words alone,
+// and never asks which line is forged.
+import ./evidence { Clipping, clip }
+import ./habit { Habit }
+import ./hand { Mark }
+import ./letter { Letter }
+
+pub const pane_room = 2
+
+// How many of the postscripts have this character.
+fn spread(source: Letter, character: u8) -> Int {
+  claim result == source.postscripts.count(marks => marks.any(mark => mark.letter == character))
+
+  source.postscripts.count(marks => marks.any(mark => mark.letter == character))
+}
+
+// The characters that the glass offers for a habit.
+pub fn characters(source: Letter, habit: Habit) -> List<u8> {
+  claim never panics
+  claim every character: u8 {
+    result.has(character) == (habit.shows_in(character) and spread(source, character) > 0)
+  }
+
+  // Those in the most postscripts come first, with ties in alphabetical order.
+  claim every i in 1..result.size {
+    (earlier, later) = (spread(source, result[i - 1]), spread(source, result[i]))
+    earlier > later or (earlier == later and result[i - 1] < result[i])
+  }
+
+  offered = habit.letters.bytes.filter(character => spread(source, character) > 0)
+  offered.sorted_by(character => (-spread(source, character), character))
+}
+
+// These are the passage's own marks, and are its first uses of the character, with none skipped.
+spec fn are_first_uses(clippings: [Clipping], marks: [Mark], passage: Int, character: u8) -> Bool {
+  every nth in 0..clippings.size {
+    clipping = clippings[nth]
+    clipping.passage == passage
+      and marks.get(clipping.index) == clipping.mark
+      and clipping.mark.letter == character
+      and marks[..clipping.index].count(mark => mark.letter == character) == nth
+  }
+}
+
+// What a passage's pane shows.
+pub fn pane(source: Letter, passage: Int, character: u8) -> List<Clipping> {
+  require 0 <= passage <= 5
+  claim never panics
+  claim result.size == min(2, source.passage(passage).count(mark => mark.letter == character))
+  claim are_first_uses(result, source.passage(passage), passage, character)
+
+  var uses = clip(source.passage(passage), passage, character)
+  uses.truncate(min(pane_room, uses.size))
+  uses
+}
+
+// Whichever habit is left to give the forgery away, the glass can show it.
+pub proof fn no_postscript_is_left_out(source: Letter, habit: Habit, place: letter.Place) {
+  claim any character in characters(source, habit) { not pane(source, place, character).is_empty() }
+}

@@ -1,0 +1,43 @@
+import ./game { Game }
+import ./helpers { after_lessons, letter_of, stocking_game }
+import ./letter { note_passage }
+import ./rivals { Neighbor }
+
+fn offered(game: Game, habit: Habit) -> Text { characters(letter_of(game), habit).utf8_lossy() }
+
+test "the characters in the most postscripts come first, and ties are alphabetical" {
+  expect offered(stocking_game, :slant) == "tbdhlk"
+  expect offered(stocking_game, :loops) == "bfhlk"
+  expect offered(stocking_game, :joins) == "anreucm"
+  expect offered(after_lessons(stocking_game, [:slant]), :loops) == "hlbfk"
+
+  last = after_lessons(stocking_game, [:slant, :loops, :tails, :crossbars, :dots])
+  expect offered(last, :joins) == "enarumc"
+}
+
+test "a character that's in no postscript isn't offered" {
+  expect offered(stocking_game, :tails) == "gy"
+}
+
+fn indexes(passage: Int, character: u8) -> List<Int> {
+  pane(letter_of(stocking_game), passage, character).map(clipping => clipping.index)
+}
+
+test "a pane has the first two uses in its own passage, or the only one, or none" {
+  // These are the t's of "still" and "waiting", and of "Dearest" and "stocking".
+  expect indexes(2, 't') == [6, 14] and indexes(note_passage, 't') == [6, 22]
+  expect indexes(0, 'b') == [35] and indexes(4, 'b') == []
+}
+
+test "for every habit, each postscript appears under some character" (
+  seed: Int,
+  neighbor: Neighbor,
+  habit: Habit,
+) {
+  source = letter_of(Game(seed, neighbor))
+  for passage in 0..=note_passage {
+    shown = characters(source, habit).flat_map(character => pane(source, passage, character))
+    expect not shown.is_empty()
+    expect shown.all(clipping => source.passage(passage)[clipping.index] == clipping.mark)
+  }
+}
