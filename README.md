@@ -141,10 +141,13 @@ It's all in site/src, with each file's tests and styles beside it.
 
 | Part | Files |
 |-|-|
-| The rules | habit, hand, rivals, wording, letter, game, evidence, drill, farewell |
+| The rules | habit, hand, rivals, wording, letter, game, lens, evidence, drill, farewell |
 | From marks to curves | alphabet, pen, curve, script, pile |
 | The state | play |
-| The views | app, courtyard, score, notebook, sheet, ink, verdict, light_table, gauge, report, practice, ending, new_game |
+| The views | app, courtyard, score, notebook, sheet, ink, magnifier, pane, verdict, light_table, gauge, report, practice, ending, new_game |
 
 The page uses Stet's look, tabs, dialog and icons. It leaves extra/zoomable, because the handwriting
 wraps to the screen as text does, and a drag or a double click on it would fight with marking a line.
+The glass leaves it too, since its six panes have to keep one scale, and leaves extra/panes, since
+they have to keep one size. Its habits are buttons, because a tab that's already selected doesn't
+report a press, and that press has to pick the card.

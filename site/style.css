@@ -14,6 +14,7 @@
   --moonlight: #f3ecdf;
   --haze: #b9b5cf;
   --lamp: #f2c572;
+  --brass: #c99b4a;
   --rose: #f58a8f;
 
   --paper: #fbf3e1;

@@ -1,5 +1,6 @@
 import ./courtyard { Courtyard }
 import ./ending { Ending }
+import ./magnifier { Magnifier }
 import ./notebook { Notebook }
 import ./play
 import ./practice { Practice }
@@ -23,6 +24,8 @@ view Page() {
       />
       if play.accused is some(accused) {
         <Verdict game={play.current} letter={letter} accused={accused}/>
+      } else if play.is_glass_open {
+        <Magnifier game={play.current} letter={letter}/>
       }
     } else if play.current.stage is :practicing(habit) {
       <Practice game={play.current} habit={habit}/>

@@ -16,6 +16,8 @@ pub type Hand { pub readonly usual: Form }
 // habit and tells nothing about the writer.
 pub data Mark { letter: u8, form: Form, swell: Int = 0 }
 
+pub const most_swell = 6
+
 pub fn Hand.new(usual: Form) -> Hand {
   proved require every habit: Habit { sway <= usual.level(habit) <= 100 - sway }
 
@@ -68,7 +70,7 @@ pub fn Hand.write(self, text: Str, edit rng: Rng) -> List<Mark> {
   var marks = List<Mark>()
   for letter in text.bytes {
     form = varied(mood, most_stray, edit rng)
-    marks.push(Mark { letter, form, swell: rng.between(-6, 6) })
+    marks.push(Mark { letter, form, swell: rng.between(-most_swell, most_swell) })
   }
 
   marks

@@ -77,3 +77,32 @@ pub fn after_miss(start: Game) -> Game {
 //   4. P.S. kindly bring my good kettle back.
 //   5. P.S. your singing frightens the cat. (forged)
 pub const stocking_game = Game(77, :vesper)
+
+pub fn open_glass(game: Game) -> BrowserTab {
+  tab = open_game(game)
+  tab.click("Magnifying glass")
+  tab
+}
+
+pub fn choose_habit(tab: BrowserTab, habit: Habit) {
+  tab.click(css(".habits button", showing: habit.title))
+}
+
+pub fn choose_character(tab: BrowserTab, character: u8) {
+  tab.click(css(".characters button", text: "{Char(character)}"))
+}
+
+// The selector of a passage's pane. The note's comes first, and then the postscripts'.
+pub fn pane_of(passage: Int) -> Text { ".pane:nth-child({(passage + 1) % 6 + 1})" }
+
+// How many of these are in each pane, from the note's to the last postscript's.
+pub fn pane_counts(tab: BrowserTab, selector: Str) -> List<Int> {
+  List.filled_by(6, i => tab.count(css(".pane:nth-child({i + 1}) {selector}")))
+}
+
+// The habit that the glass is on, the characters that it offers, and the one that's selected.
+pub fn glass_state(tab: BrowserTab) -> Text {
+  habit = tab.texts(css(".habits [aria-pressed=true] .title")).join("")
+  offered = tab.texts(css(".characters button")).join("")
+  "{habit}: {offered}, on {tab.texts(css(".characters [aria-pressed=true]")).join("")}"
+}

@@ -101,7 +101,7 @@ fn find_takeoff(specimen: Specimen, landing: Point, zoom: F64) -> Takeoff? {
   }
 }
 
-view Lifted(specimen: Specimen, zoom: F64, habit: Habit) {
+pub view Lifted(specimen: Specimen, zoom: F64, habit: Habit) {
   <g transform="scale({zoom}) translate({-specimen.anchor}) {nib_transform}">
     <path class="whole" d={specimen.glyph.path()}/>
     <path class="telling" d={specimen.glyph.path_of(habit)}/>

@@ -51,6 +51,14 @@
   font-style: italic;
 }
 
+.glass {
+  border: 1px solid var(--brass);
+  background: var(--panel);
+  color: var(--lamp);
+}
+
+.glass:hover { background: var(--muted) }
+
 @media (max-width: 60rem) {
   .cards {
     grid-template-columns: repeat(6, minmax(0, 1fr));

@@ -1,4 +1,5 @@
 // What the player has to go on before an accusation: the story so far, and Silas's six habits.
+import icons { Icon }
 import ./game { Game }
 import ./habit { Habit }
 import ./hand { Hand, Mark }
@@ -55,6 +56,10 @@ pub view Notebook(game: Game, writer: Hand) {
         some(habit) => "{hint(habit)}"
       }
     </p>
+    <button class="glass" aria-haspopup="dialog" on.click={play.open_glass()}>
+      <Icon name={icons.search}/>
+      "Magnifying glass"
+    </button>
   </section>
 }
 

@@ -36,7 +36,7 @@ pub data Course { at: Point, heading: F64 }
 
 // A join ends low, except from letters such as o that finish at the top.
 pub const low_entry = Course { at: Point { x: 0, y: 4 }, heading: 50 }
-const high_entry = Course { at: Point { x: 0, y: 7 }, heading: 25 }
+pub const high_entry = Course { at: Point { x: 0, y: 7 }, heading: 25 }
 
 // A letter as it's drawn. The next one takes over at its exit.
 pub data Glyph { strokes: List<Stroke>, exit: Course }

@@ -1,9 +1,10 @@
 // Lines up lifted letters on one spot, and magnifies them to fill a frame.
 import ./curve { Point }
 import ./evidence { Clipping }
-import ./habit { Habit }
+import ./habit { Form, Habit }
+import ./hand { Mark, most_swell }
 import ./letter { Letter }
-import ./pen { Glyph }
+import ./pen { Glyph, high_entry, low_entry }
 import ./script
 
 // A lifted letter, just as it was drawn on the page.
@@ -20,10 +21,7 @@ pub data Specimen {
 pub fn Specimen.new(source: Letter, clipping: Clipping, habit: Habit) -> Specimen {
   word = script.word_up_to(source.passage(clipping.passage), clipping.index)
   placed = word.letters.last() else panic("a word has a letter")
-
-  // Joins are lined up where they begin, so that their ends show how long they are.
-  join = placed.glyph.strokes.first_where(stroke => habit == :joins and stroke.habit == habit)
-  anchor = join?.curve.from.x else 0.0
+  anchor = anchor_of(placed.glyph, habit)
   Specimen {
     clipping,
     glyph: placed.glyph,
@@ -33,17 +31,44 @@ pub fn Specimen.new(source: Letter, clipping: Clipping, habit: Habit) -> Specime
   }
 }
 
+// Joins are lined up where they begin, so that their ends show how long they are.
+fn anchor_of(glyph: Glyph, habit: Habit) -> F64 {
+  join = glyph.strokes.first_where(stroke => habit == :joins and stroke.habit == habit)
+  join?.curve.from.x else 0.0
+}
+
 // How to draw a pile so that it's centered on the origin: magnify it, and then shift it by (x, y).
 pub data Frame { zoom: F64, x: F64, y: F64 }
 
 const most_zoom = 8.0
 
 pub fn Frame.around(specimens: [Specimen], width: F64, height: F64) -> Frame {
-  points = specimens.flat_map(
-    specimen => specimen.glyph.strokes
-      .flat_map(stroke => [stroke.curve.from, stroke.curve.to])
-      .map(point => point - Point { x: specimen.anchor, y: 0 })
-  )
+  points = specimens.flat_map(specimen => stroke_ends(specimen.glyph, specimen.anchor))
+  Frame.fitting(points, width, height)
+}
+
+// A frame with room for this letter in any hand at all, which so tells nothing about a writer.
+pub fn Frame.for_any_hand(letter: u8, habit: Habit, width: F64, height: F64) -> Frame {
+  var points = List<Point>()
+  for slant in [0, 100] {
+    for level in [0, 100] {
+      form = Form { ..Form.of(_ => level), slant }
+      for entry in [low_entry, high_entry] {
+        glyph = Glyph(Mark { letter, form, swell: most_swell }, entry: entry)
+        points.append(stroke_ends(glyph, anchor_of(glyph, habit)))
+      }
+    }
+  }
+
+  Frame.fitting(points, width, height)
+}
+
+fn stroke_ends(glyph: Glyph, anchor: F64) -> List<Point> {
+  ends = glyph.strokes.flat_map(stroke => [stroke.curve.from, stroke.curve.to])
+  ends.map(point => point - Point { x: anchor, y: 0 })
+}
+
+fn Frame.fitting(points: [Point], width: F64, height: F64) -> Frame {
   (left, right) = extent(points.map(point => point.x))
   (bottom, top) = extent(points.map(point => point.y))
   zoom = min(most_zoom, min(width / (right - left), height / (top - bottom)))

@@ -3,6 +3,7 @@ import storage
 import ./evidence
 import ./game { Game }
 import ./habit { Habit }
+import ./lens
 import ./letter { Place }
 import ./rivals { Neighbor }
 
@@ -27,6 +28,8 @@ data Focus {
   habit: Habit? = none,
   stacked_letter: u8? = none,
   is_on_accused: Bool = false,
+  is_glass_open: Bool = false,
+  character: u8? = none,
 }
 
 var focus = Focus {}
@@ -37,8 +40,8 @@ pub live suspect = @focus.suspect
 // The habit that the player has picked out to study, if any.
 pub live studied = @focus.habit
 
-// What's on the light table after an accusation. It starts with a habit that gives the forgery
-// away.
+// What's under the glass before an accusation, and on the light table after one. It starts with a
+// habit that gives the forgery away.
 pub live habit = @focus.habit else @current.unlearned().first() else Habit.slant
 pub live examined = if @focus.is_on_accused { @accused } else { @letter?.forged }
 
@@ -50,10 +53,18 @@ pub live stacks = match (@letter, @accused, @examined) {
 pub live stack =
   @stacks.first_where(each => each.letter == @focus.stacked_letter) else @stacks.first()
 
+pub live is_glass_open = @focus.is_glass_open
+pub live characters = if @letter is some(source) { lens.characters(source, @habit) } else { [] }
+pub live character = if @focus.character is some(chosen) { chosen } else { @characters.first() }
+
+pub fn open_glass() { @focus.is_glass_open = true }
+pub fn close_glass() { @focus.is_glass_open = false }
+pub fn magnify(chosen: u8) { @focus.character = chosen }
+
 pub fn mark_suspect(place: Place) { @focus.suspect = place }
 
 pub fn look_at(chosen: Habit?) {
-  @focus = Focus { ..@focus, habit: chosen, stacked_letter: none }
+  @focus = Focus { ..@focus, habit: chosen, stacked_letter: none, character: none }
 }
 
 pub fn stack_letter(chosen: u8) { @focus.stacked_letter = chosen }
@@ -68,6 +79,7 @@ fn make_move(move: pure fn(edit Game)) {
 
 pub fn accuse() {
   place = @suspect else return
+  close_glass()
 
   // The light table opens on the habit being studied, but a copied one would expose nothing.
   if @studied is some(studied) and @current.learned.has(studied) { look_at(none) }

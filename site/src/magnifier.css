@@ -1,0 +1,218 @@
+/* The glass has a brass rim. It takes the window's height, and the panes share what's left of it. */
+.magnifier {
+  display: grid;
+  grid-template: auto auto auto 1fr / minmax(0, 1fr);
+  gap: 0.6rem;
+  width: min(66rem, 100vw - 2rem);
+  max-width: none;
+  height: min(45rem, 100dvh - 2rem);
+  max-height: none;
+  margin: auto;
+  padding: 0.9rem 1.25rem 1.1rem;
+  border: 3px solid var(--brass);
+  border-radius: 1.4rem;
+  background: radial-gradient(farthest-corner at 50% 0, #3a2d50, var(--panel) 70%);
+  box-shadow: 0 0 0 1px #5d431c, inset 0 0 0 1px #f7dfa655, 0 1.5rem 4rem #000c;
+  color: var(--moonlight);
+}
+
+header {
+  display: flex;
+  align-items: center;
+  justify-content: space-between;
+  margin: 0;
+}
+
+h2 {
+  display: flex;
+  align-items: center;
+  gap: 0.5rem;
+  margin: 0;
+  font-size: 1.3rem;
+  font-weight: 400;
+  letter-spacing: 0;
+}
+
+h2 :global(svg) { color: var(--lamp) }
+
+/* The habits are small copies of the notebook's cards. */
+.habits {
+  display: flex;
+  justify-self: center;
+  gap: 0.3rem;
+  width: min(36rem, 100%);
+  margin: 0;
+}
+
+.habits button {
+  position: relative;
+  flex: auto;
+  width: auto;
+  padding: 0.45rem 0.2rem;
+  border-radius: 0.3rem;
+  background: var(--muted);
+  font-size: min(1rem, 3.9vw);
+  line-height: 1.25;
+  text-align: center;
+}
+
+.habits button:hover { background: var(--edge) }
+.habits .copied { color: var(--haze) }
+
+.habits button[aria-pressed="true"] {
+  background: #fff7dc;
+  box-shadow: 0 0 0 2px var(--lamp);
+  color: #43392a;
+}
+
+.ribbon {
+  position: absolute;
+  top: -0.45rem;
+  right: 0;
+  padding: 0 0.3rem;
+  background: var(--red-ink);
+  color: white;
+  font-size: 0.65rem;
+  letter-spacing: 0.06em;
+  rotate: 8deg;
+}
+
+.characters {
+  justify-self: center;
+  margin: 0;
+}
+
+.characters button {
+  min-width: 2.6rem;
+  padding-inline: 0.5rem;
+  font-size: 1.15rem;
+}
+
+.characters [aria-pressed="true"] {
+  background: var(--lamp);
+  color: var(--night);
+}
+
+form {
+  display: grid;
+  grid-template: 1fr auto / minmax(0, 1fr);
+  gap: 0.7rem;
+  max-width: none;
+  margin: 0;
+}
+
+/* In a window that's too short for this, the glass scrolls. */
+fieldset {
+  display: grid;
+  grid-template: repeat(2, minmax(7.5rem, 1fr)) / repeat(3, minmax(0, 1fr));
+  gap: 0.7rem;
+  min-width: 0;
+  margin: 0;
+  padding: 0;
+  border: 0;
+}
+
+.pane {
+  position: relative;
+  display: grid;
+  grid-template: auto 1fr / minmax(0, 1fr);
+  align-items: stretch;
+  gap: 0;
+  margin: 0;
+  border-radius: 0.7rem;
+  background: radial-gradient(farthest-corner, #fffaee 45%, #ecd9b0);
+  color: var(--pencil);
+  font-size: 1rem;
+  font-weight: 400;
+}
+
+.caption {
+  padding: 0.25rem 0.6rem 0;
+  font-size: 0.92rem;
+  font-style: italic;
+  line-height: 1.25rem;
+}
+
+.of-note .caption { color: var(--ink) }
+
+.numeral {
+  display: inline-block;
+  width: 1.25rem;
+  border-radius: 50%;
+  box-shadow: inset 0 0 0 1px #6f604966;
+  font-style: normal;
+  text-align: center;
+}
+
+/* The radio button is unseen, and covers its pane. */
+input {
+  position: absolute;
+  inset: 0;
+  z-index: 1;
+  width: 100%;
+  height: 100%;
+  margin: 0;
+  opacity: 0;
+  cursor: pointer;
+}
+
+.pane:has(input:hover) { box-shadow: 0 0 0 2px var(--brass) }
+
+.pane:has(input:checked) {
+  background: radial-gradient(farthest-corner, #fff3cd 45%, #f2d28a);
+  box-shadow: 0 0 0 3px var(--rose);
+}
+
+.pane:has(:focus-visible) {
+  outline: 2px solid var(--moonlight);
+  outline-offset: 3px;
+}
+
+:checked + .caption .numeral {
+  background: var(--red-ink);
+  color: white;
+}
+
+footer {
+  display: flex;
+  flex-flow: row nowrap;
+  align-items: center;
+  justify-content: end;
+  gap: 0.75rem;
+  margin: 0;
+  padding: 0;
+  border: 0;
+}
+
+footer p {
+  margin: 0;
+  color: var(--haze);
+  font-style: italic;
+}
+
+footer button {
+  flex: none;
+  min-width: 8.5rem;
+}
+
+/* On a phone it fills the window, since two characters need all of half its width. */
+@media (max-width: 40rem) {
+  .magnifier {
+    gap: 0.45rem;
+    width: 100vw;
+    height: 100dvh;
+    padding: 0.4rem 6px 0.5rem;
+    border-width: 3px 0;
+    border-radius: 0;
+  }
+
+  header { padding-inline: 0.3rem }
+  h2 { font-size: 1.15rem }
+
+  form { gap: 0.45rem }
+
+  fieldset {
+    grid-template: repeat(3, minmax(7.5rem, 1fr)) / repeat(2, minmax(0, 1fr));
+    gap: 6px;
+  }
+}
