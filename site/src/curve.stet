@@ -27,6 +27,12 @@ pub fn Curve.between(from: Point, leaving: F64, to: Point, arriving: F64) -> Cur
   Curve { from, lead: from + out * first, trail: to - into * last, to }
 }
 
+// The point that the pen has reached, as t goes from 0 to 1.
+pub fn Curve.at(self, t: F64) -> Point {
+  s = 1.0 - t
+  @from * (s * s * s) + @lead * (3 * s * s * t) + @trail * (3 * s * t * t) + @to * (t * t * t)
+}
+
 // Tips a point to the right by this many degrees, about the baseline.
 pub fn Point.leaned(self, degrees: F64) -> Point {
   Point { x: @x + @y * degrees.to_radians().tan(), y: @y }

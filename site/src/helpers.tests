@@ -93,11 +93,11 @@ pub fn choose_character(tab: BrowserTab, character: u8) {
 }
 
 // The selector of a passage's pane. The note's comes first, and then the postscripts'.
-pub fn pane_of(passage: Int) -> Text { ".pane:nth-child({(passage + 1) % 6 + 1})" }
+pub fn pane_of(passage: Int) -> Text { "dialog .pane:nth-child({(passage + 1) % 6 + 1})" }
 
 // How many of these are in each pane, from the note's to the last postscript's.
 pub fn pane_counts(tab: BrowserTab, selector: Str) -> List<Int> {
-  List.filled_by(6, i => tab.count(css(".pane:nth-child({i + 1}) {selector}")))
+  List.filled_by(6, i => tab.count(css("dialog .pane:nth-child({i + 1}) {selector}")))
 }
 
 // The habit that the glass is on, the characters that it offers, and the one that's selected.

@@ -8,8 +8,8 @@ import ./pile { Frame, Specimen }
 const width = 180.0
 const height = 120.0
 
-// The room for each character. The margin that's left is for the nib, and for a curve's bulge.
-const slot_width = 86.0
+// The room for each character. The margin that's left is for the nib.
+const slot_width = 87.0
 const slot_height = 108.0
 
 // Every pane has this one frame, and neither writer has any say in it.

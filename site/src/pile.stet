@@ -43,7 +43,11 @@ pub data Frame { zoom: F64, x: F64, y: F64 }
 const most_zoom = 8.0
 
 pub fn Frame.around(specimens: [Specimen], width: F64, height: F64) -> Frame {
-  points = specimens.flat_map(specimen => stroke_ends(specimen.glyph, specimen.anchor))
+  points = specimens.flat_map(
+    specimen => specimen.glyph.strokes
+      .flat_map(stroke => [stroke.curve.from, stroke.curve.to])
+      .map(point => point - Point { x: specimen.anchor, y: 0 })
+  )
   Frame.fitting(points, width, height)
 }
 
@@ -54,8 +58,9 @@ pub fn Frame.for_any_hand(letter: u8, habit: Habit, width: F64, height: F64) -> 
     for level in [0, 100] {
       form = Form { ..Form.of(_ => level), slant }
       for entry in [low_entry, high_entry] {
-        glyph = Glyph(Mark { letter, form, swell: most_swell }, entry: entry)
-        points.append(stroke_ends(glyph, anchor_of(glyph, habit)))
+        for swell in [-most_swell, most_swell] {
+          points.append(outline(Glyph(Mark { letter, form, swell }, entry: entry), habit))
+        }
       }
     }
   }
@@ -63,9 +68,11 @@ pub fn Frame.for_any_hand(letter: u8, habit: Habit, width: F64, height: F64) -> 
   Frame.fitting(points, width, height)
 }
 
-fn stroke_ends(glyph: Glyph, anchor: F64) -> List<Point> {
-  ends = glyph.strokes.flat_map(stroke => [stroke.curve.from, stroke.curve.to])
-  ends.map(point => point - Point { x: anchor, y: 0 })
+// A leaning loop bulges past the ends of its strokes, so this takes points all along them.
+fn outline(glyph: Glyph, habit: Habit) -> List<Point> {
+  anchor = anchor_of(glyph, habit)
+  points = glyph.strokes.flat_map(stroke => List.filled_by(9, i => stroke.curve.at(F64(i) / 8)))
+  points.map(point => point - Point { x: anchor, y: 0 })
 }
 
 fn Frame.fitting(points: [Point], width: F64, height: F64) -> Frame {
