@@ -8,6 +8,7 @@ import ./rivals { Neighbor, Rivals }
 import ./wording { postscript_count }
 
 pub const heart_count = 3
+pub const sheet_count = 2
 
 pub type Stage = reading | accused(Place) | practicing(Habit) | ended
 pub Stage is Json
@@ -21,6 +22,9 @@ pub type Game {
   // A wrong accusation is counted here once its letter has been put away.
   misses: Int where 0 <= it <= heart_count = 0,
   pub readonly stage: Stage = :reading,
+  // The sheets of tracing paper that this game has spent, and the habits traced in this letter.
+  pub readonly sheets_used: Int where 0 <= it <= sheet_count = 0,
+  pub readonly traced: List<Habit> = [],
 }
   claim Habit.all.all(habit => @learned.count(other => other == habit) <= 1)
   // No letter is on the table once the forger has nothing left to give them away.
@@ -32,6 +36,22 @@ pub type Game {
   claim if @misses == heart_count { @stage is :ended and not is_every_habit(@learned) }
   // The forger practices the habit that was named last.
   claim if @stage is :practicing(habit) { @learned.last() == habit }
+  // A tracing lasts until its letter's accusation, and is never of a copied habit or made twice.
+  claim @stage is :reading or @traced.is_empty()
+  claim Habit.all.all(habit => @traced.count(other => other == habit) <= 1)
+  claim Habit.all.all(habit => not (@traced.has(habit) and @learned.has(habit)))
+  // Each tracing took a sheet, and any other sheet went on a letter that's been judged.
+  claim @traced.size <= @sheets_used
+  claim if @stage is :reading and @learned.is_empty() and @misses == 0 {
+    @traced.size == @sheets_used
+  }
+  // No sheet comes back, and no move traces a habit without spending one.
+  claim every method { old @sheets_used <= @sheets_used <= 2 }
+  claim every method {
+    @traced.is_empty()
+      or @traced == old @traced
+      or (@traced.size == old @traced.size + 1 and @sheets_used == old @sheets_used + 1)
+  }
   // No move changes who's playing, or gives either of them a new hand.
   claim every method { @seed == old @seed and @neighbor == old @neighbor }
   claim every method { @rivals() == old @rivals() }
@@ -54,6 +74,7 @@ pub Game is Json
 pub fn Game.new(seed: Int, neighbor: Neighbor) -> Game {
   claim result.seed == seed and result.neighbor == neighbor
   claim result.stage is :reading and result.learned.is_empty() and result.hearts() == 3
+  claim result.sheets_left() == 2 and result.traced.is_empty()
 
   Game { seed, neighbor }
 }
@@ -167,10 +188,60 @@ pub fn Game.letter(self) -> Letter? {
   Letter(wording.deal(@seed, @round()), @rivals(), @learned, @forged(), edit rng)
 }
 
+pub fn Game.sheets_left(self) -> Int {
+  claim result == 2 - @sheets_used
+
+  sheet_count - @sheets_used
+}
+
+pub table Hindrance | reason: Str {
+  traced            | "Already traced"
+  copied            | "Already copied"
+  no_sheets         | "No sheets left"
+}
+
+// The first reason that this habit can't be traced, if there is one.
+pub fn Game.hindrance(self, habit: Habit) -> Hindrance? {
+  claim (result == :traced) == @traced.has(habit)
+  claim (result == :copied) == @learned.has(habit)
+  claim (result is none)
+    == (not @traced.has(habit) and not @learned.has(habit) and @sheets_used < 2)
+
+  if @traced.has(habit) { return :traced }
+  if @learned.has(habit) { return :copied }
+  if @sheets_left() == 0 { return :no_sheets }
+  none
+}
+
+// Spends a sheet on a habit of the letter that's being read.
+pub fn Game.trace(edit self, habit: Habit) {
+  claim if old @stage is :reading and old @hindrance(habit) is none {
+    @traced == old @traced + [habit] and @sheets_used == old @sheets_used + 1
+  } else {
+    self == old self
+  }
+
+  // It changes nothing else that's at stake.
+  claim @letter() == old @letter() and @hearts() == old @hearts()
+  claim @learned == old @learned and @stage == old @stage and @misses == old @misses
+
+  if @stage is not :reading or @hindrance(habit) is not none { return }
+  @sheets_used += 1
+  @traced.push(habit)
+}
+
+// Nor does it tell later. Every letter is the same whether or not any tracing paper was used.
+pub proof fn letters_ignore_tracing(one: Game, other: Game) {
+  require one.seed == other.seed and one.neighbor == other.neighbor
+  require one.learned == other.learned and one.misses == other.misses and one.stage == other.stage
+
+  claim one.letter() == other.letter() and one.hearts() == other.hearts()
+}
+
 // A letter allows one accusation, which can't be taken back.
 pub fn Game.accuse(edit self, place: Place) {
   claim if old @stage is :reading {
-    self == Game { ..old self, stage: :accused(place) }
+    self == Game { ..old self, stage: :accused(place), traced: [] }
   } else {
     self == old self
   }
@@ -184,7 +255,9 @@ pub fn Game.accuse(edit self, place: Place) {
   // The letter isn't changed behind the player's back.
   claim @letter() == old @letter()
 
-  if @stage is :reading { @stage = :accused(place) }
+  if @stage is not :reading { return }
+  @stage = :accused(place)
+  @traced.clear()
 }
 
 pub fn Game.can_teach(self, habit: Habit) -> Bool { @is_caught() and not @learned.has(habit) }
@@ -197,7 +270,7 @@ pub fn Game.teach(edit self, habit: Habit) {
     self == old self
   }
 
-  claim @hearts() == old @hearts()
+  claim @hearts() == old @hearts() and @sheets_used == old @sheets_used
 
   if not @can_teach(habit) { return }
   @learned.push(habit)
@@ -206,7 +279,7 @@ pub fn Game.teach(edit self, habit: Habit) {
 
 // Goes on from a wrong accusation or from a lesson, to the next letter or the ending.
 pub fn Game.move_on(edit self) {
-  claim @learned == old @learned
+  claim @learned == old @learned and @sheets_used == old @sheets_used
 
   // It costs nothing beyond the heart that a wrong accusation has already cost.
   claim @hearts() == old @hearts()

@@ -119,12 +119,16 @@ fn save_of(learned: Str, misses: Int, stage: Str) -> Text {
     + "}"
 }
 
+fn with_tracings(save: Str, sheets_used: Int, traced: Str) -> Text {
+  save[..save.size - 1] + `,"sheets_used":` + "{sheets_used}" + `,"traced":` + traced + "}"
+}
+
 fn is_accepted(learned: Str, misses: Int, stage: Str) -> Bool {
   json.try_decode<Game>(save_of(learned, misses, stage)) is not none
 }
 
-// The save of each game that any run of moves can lead to.
-fn reachable_saves() -> Set<Text> {
+// The save of each game that any run of moves can lead to, by way of games that are wanted.
+fn reachable_saves(is_wanted: fn(Game) -> Bool) -> Set<Text> {
   var saves = Set<Text>(), waiting: List<Game> = [Game(7, :finch)]
   while waiting.pop() is some(game) {
     save = json.encode(game)
@@ -133,19 +137,19 @@ fn reachable_saves() -> Set<Text> {
     for move in every_move() {
       var next = copy game
       make(edit next, move)
-      if next != game { waiting.push(next) }
+      if next != game and is_wanted(next) { waiting.push(next) }
     }
   }
 
   saves
 }
 
-type Move = accuse(Place) | teach(Habit) | move_on
+type Move = accuse(Place) | teach(Habit) | move_on | trace(Habit)
 
 fn every_move() -> List<Move> {
   var moves: List<Move> = [:move_on]
   for place in 0..5 { moves.push(:accuse(place)) }
-  for habit in Habit.all { moves.push(:teach(habit)) }
+  for habit in Habit.all { moves.extend([:teach(habit), :trace(habit)]) }
   moves
 }
 
@@ -154,6 +158,7 @@ fn make(edit game: Game, move: Move) {
     :accuse(place) => game.accuse(place)
     :teach(habit) => game.teach(habit)
     :move_on => game.move_on()
+    :trace(habit) => game.trace(habit)
   }
 }
 
@@ -171,19 +176,19 @@ fn lesson_orders(given: [Habit]) -> List<List<Habit>> {
   orders
 }
 
-test "a save is accepted exactly when play can reach it" {
+test "a save from before there was tracing paper is accepted exactly when play could reach it" {
   set_time_limit(120s)
   var stages: List<Text> = [`"reading"`, `"ended"`]
   for place in -1..=5 { stages.push(`{"accused":` + "{place}}") }
   for habit in Habit.all { stages.push(json.encode(Stage.practicing(habit))) }
 
-  reachable = reachable_saves()
+  reachable = reachable_saves(game => game.sheets_used == 0)
   var accepted = 0
   for learned in lesson_orders([]).map(order => json.encode(order)) {
     for misses in -1..=4 {
       for stage in stages {
         if is_accepted(learned, misses, stage) {
-          expect reachable.has(save_of(learned, misses, stage))
+          expect reachable.has(with_tracings(save_of(learned, misses, stage), 0, "[]"))
           accepted += 1
         }
       }
@@ -198,6 +203,79 @@ test "a save is accepted exactly when play can reach it" {
   for save in reachable {
     expect json.try_decode<Game>(save).map(game => json.encode(game)) == save
   }
+}
+
+test "a save with tracings is accepted exactly when play can reach it" {
+  set_time_limit(180s)
+  var stages: List<Text> = [`"reading"`, `"ended"`]
+  for place in 0..5 { stages.push(`{"accused":` + "{place}}") }
+  for habit in Habit.all { stages.push(json.encode(Stage.practicing(habit))) }
+
+  var tracings: List<List<Habit>> = [[], [:slant, :loops, :joins]]
+  for first in Habit.all {
+    tracings.push([first])
+    for second in Habit.all { tracings.push([first, second]) }
+  }
+
+  // The test above tries every order of lessons. This one keeps to one, and tries every tracing.
+  order: List<Habit> = [:tails, :slant, :dots, :joins, :crossbars, :loops]
+  lessons = List.filled_by(7, count => json.encode(order[..count].map(habit => habit)))
+  reachable = reachable_saves(game => game.learned == order[..game.learned.size])
+  var accepted = 0
+  for learned in lessons {
+    for misses in 0..=3 {
+      for stage in stages {
+        for sheets_used in -1..=3 {
+          for traced in tracings {
+            save = with_tracings(save_of(learned, misses, stage), sheets_used, json.encode(traced))
+            is_read = json.try_decode<Game>(save) is not none
+            expect is_read == reachable.has(save)
+            if is_read { accepted += 1 }
+          }
+        }
+      }
+    }
+  }
+
+  expect accepted == reachable.size
+}
+
+test "both sheets can go on one letter, and each refusal gives the first reason that applies" {
+  var game = Game(77, :vesper)
+  catch_by(edit game, :slant)
+  expect game.hindrance(:slant) == :copied and game.hindrance(:tails) is none
+  for habit in [Habit.slant, :tails, :tails, :dots, :loops] { game.trace(habit) }
+  expect game.traced == [Habit.tails, :dots] and game.sheets_left() == 0
+  expect [Habit.tails, :slant, :loops].map(habit => game.hindrance(habit)?.reason else "")
+    == ["Already traced", "Already copied", "No sheets left"]
+}
+
+test "a tracing ends at the accusation, and none can be made until the next letter" {
+  var game = Game(77, :vesper)
+  game.trace(:tails)
+  game.accuse(0)
+  game.trace(:dots)
+  expect game.traced == [] and game.sheets_left() == 1
+  game.move_on()
+  game.trace(:tails)
+  expect game.traced == [Habit.tails] and game.sheets_left() == 0
+}
+
+test "a game goes the same way with its tracings as without, and has no more than two" (
+  seed: Int,
+  moves: List<Move>,
+) {
+  var game = Game(seed, :finch), plain = Game(seed, :finch), tracings = 0
+  for move in moves {
+    before = game.traced.size
+    make(edit game, move)
+    if move is not :trace(_) { make(edit plain, move) }
+    if game.traced.size > before { tracings += 1 }
+    expect tracings <= 2 and game.sheets_left() == 2 - tracings
+    expect (game.stage, game.hearts(), game.learned) == (plain.stage, plain.hearts(), plain.learned)
+  }
+
+  expect game.letter() == plain.letter()
 }
 
 test "neither a postscript's words nor its place make it likelier to be the forgery" {
