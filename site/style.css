@@ -22,6 +22,7 @@
   --ink: #1d2a5c;
   --red-ink: #bd1f33;
   --green-ink: #14724f;
+  --tracing-pencil: #e8690b;
 }
 
 @media (min-width: 100rem) and (min-height: 56rem) {
@@ -52,6 +53,9 @@ body {
   color: var(--moonlight);
   min-height: 100dvh;
 }
+
+/* The desk stays put under the glass, and has no scroll bar to take from its width. */
+:root:has(.magnifier) { overflow: hidden }
 
 .desk { grid-area: desk }
 

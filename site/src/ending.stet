@@ -27,6 +27,13 @@ pub view Ending(game: Game) {
         "Silas forgives you."
       }
     </p>
+    <p class="paper-used">
+      if game.sheets_used == 0 {
+        "You used no tracing paper."
+      } else {
+        "You used {game.sheets_used.with_noun("sheet", "sheets")} of tracing paper."
+      }
+    </p>
     <p>"There’s always another neighbor. Who’s next?"</p>
     <Neighbors on.start={}/>
   </section>

@@ -35,6 +35,17 @@ test "a game without a mistake says so" {
   expect tab.has_text(css(".summary"), "never once doubted Silas")
 }
 
+test "a win says how many sheets of tracing paper it took" {
+  (habits, line) = each(
+    (0, "You used no tracing paper."),
+    (1, "You used 1 sheet of tracing paper."),
+    (2, "You used 2 sheets of tracing paper."),
+  )
+  var game = copy start
+  for habit in Habit.all[..habits] { game.trace(habit) }
+  expect open_game(after_lessons(game, Habit.all)).texts(css(".paper-used")) == [line]
+}
+
 test "three mistakes lose, and a new game starts afresh" {
   var game = after_lessons(start, [:dots, :joins])
   tab = open_game(game)

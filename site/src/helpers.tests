@@ -106,3 +106,15 @@ pub fn glass_state(tab: BrowserTab) -> Text {
   offered = tab.texts(css(".characters button")).join("")
   "{habit}: {offered}, on {tab.texts(css(".characters [aria-pressed=true]")).join("")}"
 }
+
+pub fn sheets(tab: BrowserTab) -> Text { tab.name_of(css(".sheets")) }
+
+pub fn trace_habit(tab: BrowserTab, habit: Habit) {
+  choose_habit(tab, habit)
+  tab.click("Trace")
+}
+
+pub fn accuse_from_glass(tab: BrowserTab, place: Int) {
+  tab.click(css("{pane_of(place)} input"))
+  tab.click(css("dialog button", text: "Accuse no. {place + 1}"))
+}

@@ -3,7 +3,7 @@
 import ./evidence { Clipping, clip }
 import ./habit { Habit }
 import ./hand { Mark }
-import ./letter { Letter }
+import ./letter { Letter, Place, note_passage }
 
 pub const pane_room = 2
 
@@ -54,7 +54,19 @@ pub fn pane(source: Letter, passage: Int, character: u8) -> List<Clipping> {
   uses
 }
 
+// What's on the tracing paper: every use of the character in the note, and nothing else.
+pub fn tracing(source: Letter, character: u8) -> List<Clipping> {
+  claim never panics
+  claim result.size == source.note.count(mark => mark.letter == character)
+  claim are_first_uses(result, source.note, note_passage, character)
+
+  // A sheet is never spent on a blank.
+  claim if spread(source, character) > 0 { not result.is_empty() }
+
+  clip(source.note, note_passage, character)
+}
+
 // Whichever habit is left to give the forgery away, the glass can show it.
-pub proof fn no_postscript_is_left_out(source: Letter, habit: Habit, place: letter.Place) {
+pub proof fn no_postscript_is_left_out(source: Letter, habit: Habit, place: Place) {
   claim any character in characters(source, habit) { not pane(source, place, character).is_empty() }
 }

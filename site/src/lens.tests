@@ -29,6 +29,11 @@ test "a pane has the first two uses in its own passage, or the only one, or none
   expect indexes(0, 'b') == [35] and indexes(4, 'b') == []
 }
 
+test "the tracing paper has all the note's uses, and no postscript's" {
+  traced = tracing(letter_of(stocking_game), 'g')
+  expect traced.map(each => (each.passage, each.index)) == [(5, 28), (5, 63), (5, 77), (5, 87)]
+}
+
 test "for every habit, each postscript appears under some character" (
   seed: Int,
   neighbor: Neighbor,

@@ -41,7 +41,7 @@ h2 :global(svg) { color: var(--lamp) }
   justify-self: center;
   gap: 0.3rem;
   width: min(36rem, 100%);
-  margin: 0;
+  margin: 0.3rem 0 0;
 }
 
 .habits button {
@@ -195,6 +195,28 @@ footer button {
   min-width: 8.5rem;
 }
 
+.trace:enabled {
+  background: #f3f0e8;
+  color: #8f3d00;
+}
+
+.trace:enabled:hover { background: white }
+
+/* When it's disabled it gives a reason, which has to be easy to read. */
+.trace:disabled {
+  background: none;
+  color: var(--haze);
+  box-shadow: inset 0 0 0 1px var(--edge);
+  opacity: 1;
+}
+
+#sheets-left {
+  margin-right: auto;
+  outline: none;
+  font-size: 0.92rem;
+  line-height: 1.1;
+}
+
 /* On a phone it fills the window, since two characters need all of half its width. */
 @media (max-width: 40rem) {
   .magnifier {
@@ -208,6 +230,8 @@ footer button {
 
   header { padding-inline: 0.3rem }
   h2 { font-size: 1.15rem }
+  footer { gap: 0.5rem }
+  footer button { min-width: min(8.25rem, 35vw); padding-inline: 0.4rem }
 
   form { gap: 0.45rem }
 

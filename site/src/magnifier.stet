@@ -19,7 +19,7 @@ pub view Magnifier(game: Game, letter: Letter) {
         <HabitButton habit={habit} is_copied={game.learned.has(habit)}/>
       }
     </div>
-    <Comparison letter={letter}/>
+    <Comparison game={game} letter={letter}/>
   </dialog.Dialog>
 }
 
@@ -37,7 +37,7 @@ view HabitButton(habit: Habit, is_copied: Bool) {
   </button>
 }
 
-view Comparison(letter: Letter) {
+view Comparison(game: Game, letter: Letter) {
   character = play.character else return
 
   <div class="segmented characters" role="group" aria-label="Character">
@@ -59,10 +59,16 @@ view Comparison(letter: Letter) {
         />
       </div>
       for place in 0..postscript_count {
-        <Postscript letter={letter} place={place} character={character}/>
+        <Postscript
+          letter={letter}
+          place={place}
+          character={character}
+          is_traced={game.traced.has(play.habit)}
+        />
       }
     </fieldset>
     <footer>
+      <TracingPaper game={game}/>
       if play.suspect is some(place) {
         <p class="wide-only">"Sure? A wrong accusation costs a heart."</p>
         <button class="primary accuse">"Accuse no. {place + 1}"</button>
@@ -73,7 +79,27 @@ view Comparison(letter: Letter) {
   </form>
 }
 
-view Postscript(letter: Letter, place: Place, character: u8) {
+view TracingPaper(game: Game) {
+  live hindrance = game.hindrance(play.habit)
+
+  // The button is disabled once it's been pressed, so the focus moves on to the count.
+  <button
+    type="button"
+    class="trace"
+    disabled={@hindrance is not none}
+    on.click={
+      play.trace_habit()
+      if play.is_glass_open { Window.focus("sheets-left") }
+    }
+  >
+    {@hindrance?.reason else "Trace"}
+  </button>
+  <span id="sheets-left" tabindex="-1" role="status">
+    "{game.sheets_left().with_noun("sheet", "sheets")} left"
+  </span>
+}
+
+view Postscript(letter: Letter, place: Place, character: u8, is_traced: Bool) {
   <label class="pane">
     <input
       type="radio"
@@ -83,6 +109,12 @@ view Postscript(letter: Letter, place: Place, character: u8) {
       on.change={play.mark_suspect(place)}
     />
     <span class="caption">"Postscript " <span class="numeral">{place + 1}</span></span>
-    <Enlargement source={letter} passage={place} habit={play.habit} character={character}/>
+    <Enlargement
+      source={letter}
+      passage={place}
+      habit={play.habit}
+      character={character}
+      is_traced={is_traced}
+    />
   </label>
 }

@@ -1,7 +1,7 @@
 import test_tabs { BrowserTab, css, role }
 import ./helpers {
-  accuse, after_lessons, choose_character, choose_habit, glass_state, hearts, letter_of, open_game,
-  open_glass, pane_counts, postscript, stocking_game,
+  after_lessons, choose_character, choose_habit, glass_state, hearts, letter_of, open_game,
+  open_glass, pane_counts, postscript, sheets, stocking_game,
 }
 
 with test_tabs
@@ -38,6 +38,7 @@ test "the glass opens on the card that's picked, and its own habit and mark outl
   tab.press("escape")
   expect tab.count(css("dialog")) == 0 and tab.is_checked(postscript(1))
   expect picked_cards(tab) == ["Joins"] and hearts(tab) == "3 of 3 hearts left"
+  expect sheets(tab) == "2 sheets of tracing paper left"
 }
 
 test "choosing a habit selects its first character, even if the glass was already on that habit" {

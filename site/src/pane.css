@@ -14,6 +14,23 @@ svg {
   color: var(--ink);
 }
 
+/* A sheet of tracing paper, a little askew, with Silas's characters on it in orange pencil. */
+.traced::before {
+  content: "";
+  position: absolute;
+  inset: 0.25rem 0.2rem 0.4rem;
+  background: #ffffff9c;
+  box-shadow: 0 1px 3px #6b4a1455;
+  rotate: -0.8deg;
+  animation: lay 300ms ease-out;
+}
+
+.tracing { color: var(--tracing-pencil) }
+
+@keyframes lay {
+  from { translate: 0 -0.6rem; opacity: 0 }
+}
+
 .baseline {
   stroke: #6f604988;
   stroke-width: 0.7;
@@ -21,6 +38,7 @@ svg {
 }
 
 .absent {
+  position: relative;
   color: var(--pencil);
   font-style: italic;
 }

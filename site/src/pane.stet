@@ -17,15 +17,27 @@ fn frame_for(character: u8, habit: Habit) -> Frame {
   Frame.for_any_hand(character, habit, slot_width, slot_height)
 }
 
-pub view Enlargement(source: Letter, passage: Int, habit: Habit, character: u8) {
+pub view Enlargement(
+  source: Letter,
+  passage: Int,
+  habit: Habit,
+  character: u8,
+  is_traced: Bool = false,
+) {
   live frame = frame_for(character, habit)
   live uses = lens.pane(source, passage, character).map(each => Specimen(source, each, habit))
+  live traced = if is_traced { lens.tracing(source, character) } else { [] }
+  live underlay = @traced.map(each => Specimen(source, each, habit))
 
-  <span class="enlargement">
+  // However many of Silas's there are, together they stay fainter than the ink.
+  live faintness = (0.45 / F64(max(1, @underlay.size)).sqrt()).round_to(2)
+  live count = @uses.size.with_noun("{Char(character)}", "{Char(character)}’s")
+
+  <span class="enlargement" class.traced={is_traced}>
     <svg
       viewBox="{-width / 2} {-height / 2} {width} {height}"
       role="img"
-      aria-label={@uses.size.with_noun("{Char(character)}", "{Char(character)}’s")}
+      aria-label={if is_traced { "{@count}, over a tracing of Silas’s" } else { @count }}
       aria-hidden={@uses.is_empty()}
       style.--nib={(3.2 / @frame.zoom).round_to(2)}
     >
@@ -33,6 +45,13 @@ pub view Enlargement(source: Letter, passage: Int, habit: Habit, character: u8) 
       for i, specimen in @uses key i {
         middle = (F64(i) - F64(@uses.size - 1) / 2) * slot_width
         <g class="use" transform="translate({middle + @frame.x} {@frame.y})">
+          if is_traced {
+            <g class="tracing" style.--opacity={@faintness}>
+              for j, model in @underlay key j {
+                <Lifted specimen={model} zoom={@frame.zoom} habit={habit}/>
+              }
+            </g>
+          }
           <Lifted specimen={specimen} zoom={@frame.zoom} habit={habit}/>
         </g>
       }

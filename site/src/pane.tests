@@ -4,9 +4,11 @@ import ./habit { Form }
 import ./hand { Mark }
 import ./helpers {
   after_lessons, choose_character, choose_habit, letter_of, open_glass, pane_of, stocking_game,
+  trace_habit,
 }
 import ./pen { Glyph, high_entry, low_entry }
 import ./wording { shared_letters }
+import ./evidence
 
 // This cuts the corners again and again, which isn't how the frame finds its points.
 fn point_on(curve: Curve, t: F64) -> Point {
@@ -82,6 +84,29 @@ test "each pane has the very strokes of its passage's first two uses, lit as on 
   }
 }
 
+test "under each character lie the note's own strokes, lined up as on the light table"
+    with test_tabs {
+  set_time_limit(120s)
+  (habit, character) = each((Habit.tails, u8('y')), (Habit.joins, u8('u')))
+  source = letter_of(stocking_game)
+  tab = open_glass(stocking_game)
+  trace_habit(tab, habit)
+  choose_character(tab, character)
+
+  // The light table's stack begins with the note's uses.
+  stack = evidence.stacks(source, 4, habit).first_where(each => each.letter == character)
+  models = (stack else panic("no. 5 has a y and a u")).genuine.filter(each => each.passage == 5)
+  uses = tab.count(css("label .use"))
+  expect uses >= 3 and tab.count(css(".tracing > g")) == uses * models.size
+  for i, clipping in models {
+    path = path_at(tab, on_paper(source.note, 5, clipping.index))
+    anchor = Specimen(source, clipping, habit).anchor
+    placing = "scale({frame_for(character, habit).zoom}) translate({-anchor}) "
+    model = ".use > .tracing:first-child > :nth-child({i + 1})[transform^=\"{placing}\"]"
+    expect tab.count(css("{model} > .whole[d=\"{path}\"]")) == uses
+  }
+}
+
 fn holds(box: BoundingBox, other: BoundingBox) -> Bool {
   box.x <= other.x
     and other.x + other.width <= box.x + box.width
@@ -105,7 +130,7 @@ test "the whole glass is in sight, and its panes share a large enough scale" wit
   tab.click(css("{pane_of(4)} input"))
   for habit in Habit.all {
     choose_habit(tab, habit)
-    expect tab.bounding_boxes(css("dialog :is(.pane, button, p, h2)"))
+    expect tab.bounding_boxes(css("dialog :is(.pane, button, p, h2, [role=status])"))
       .all(box => holds(window, box))
     expect not tab.overflows_horizontally(css("dialog"))
     (panes, drawings) =

@@ -86,6 +86,11 @@ pub fn accuse() {
   make_move(game => game.accuse(place))
 }
 
+pub fn trace_habit() {
+  chosen = @habit
+  make_move(game => game.trace(chosen))
+}
+
 pub fn teach(named: Habit) { make_move(game => game.teach(named)) }
 
 pub fn move_on() {

@@ -118,6 +118,15 @@ test "nor does any button in the New game dialog" {
   expect_no_button_moves(tab, opening, "dialog button", () => tab.click("New game"))
 }
 
+test "nor do Trace, Accuse and Close in the glass" {
+  set_time_limit(180s)
+  tab = open_game(opening)
+  expect_no_button_moves(tab, opening, "dialog footer button, dialog header button", () => {
+    tab.click(postscript(1))
+    tab.click("Magnifying glass")
+  })
+}
+
 test "a reload doesn't swap the first letter of a first visit for another" {
   tab = open_tab("/")
   before = tab.screen()

@@ -15,5 +15,19 @@
 }
 
 .hearts :global(svg) { fill: currentColor }
+
+.sheets {
+  display: flex;
+  align-items: center;
+  gap: 0.2rem;
+  white-space: nowrap;
+}
+
+.sheets:not(.lost) :global(svg) { color: var(--moonlight); fill: #fff4 }
 .lost { color: #8b88a8 }
 .lost :global(svg) { fill: none }
+
+@media (max-width: 24rem) {
+  .score { gap: 0.4rem }
+  .noun { display: none }
+}

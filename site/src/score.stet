@@ -14,6 +14,16 @@ pub view Score(game: Game) {
         </span>
       }
     </span>
+    <span
+      class="sheets"
+      class.lost={game.sheets_left() == 0}
+      role="img"
+      aria-label="{game.sheets_left().with_noun("sheet", "sheets")} of tracing paper left"
+    >
+      <Icon name={icons.sticky_note}/>
+      {game.sheets_left()}
+      <span class="noun">if game.sheets_left() == 1 { "sheet" } else { "sheets" }</span>
+    </span>
     <NewGameButton/>
   </div>
 }
