@@ -6,17 +6,21 @@ import ./curve { nib_transform }
 import ./game { Game }
 import ./habit { Habit }
 import ./hand { Mark, transcript }
-import ./helpers { after_lessons, after_miss, letter_of, open_game, postscript, switch_to }
-import ./letter { Letter }
+import ./evidence { Clipping }
+import ./helpers { after_lessons, after_miss, letter_of, open_game, pane_of, postscript, switch_to }
+import ./letter { Letter, note_passage }
+import ./pile { Frame, Specimen }
 import ./rivals { Neighbor }
 import ./script
+import ./lens
 
 with test_tabs
 
 fn listed(names: Str) -> List<Text> { names.split(' ').list().map(name => Text(name)) }
 
 // A test can only ask about a tag or an attribute by its name.
-const tags = listed("path span g div button svg label input p text rect circle strong em h1 h2")
+const tags =
+  listed("path span g div button svg label input p text rect circle strong em h1 h2 dialog")
 
 const attributes = listed(
   "class style id title hidden inert role tabindex autofocus lang dir name type value for disabled "
@@ -24,7 +28,7 @@ const attributes = listed(
     + "aria-hidden aria-pressed aria-invalid aria-current aria-disabled opacity color display "
     + "visibility filter mask clip-path cursor fill fill-opacity stroke stroke-opacity stroke-width "
     + "stroke-dasharray stroke-linecap stroke-linejoin vector-effect transform d pathLength viewBox "
-    + "preserveAspectRatio x y width height"
+    + "preserveAspectRatio x y width height x1 x2 y1 y2 aria-haspopup aria-live open"
 )
 
 // Narrows a selector to an element that has these attributes and no others. A value of none stands
@@ -48,7 +52,10 @@ fn is_free(tab: BrowserTab, selector: Str, name: Str) -> Bool {
     or (name == "style" and is_there(tab, "{selector}.writing"))
 }
 
-// Describes an element and all that shows inside it, down to the passages of ink.
+// What's inside these follows the words and the ink, so it's described from the letter.
+const drawings = ":is(.passage, .enlargement, .characters)"
+
+// Describes an element and all that shows inside it, down to the drawings.
 fn describe(tab: BrowserTab, selector: Str, names: [Text]) -> List<Text> {
   used = names.filter(name => tab.count(css("{selector}[{name}], {selector} [{name}]")) > 0)
   var values = List<(Text, Text?)>()
@@ -59,7 +66,7 @@ fn describe(tab: BrowserTab, selector: Str, names: [Text]) -> List<Text> {
 
   tag = tags.first_where(each => is_there(tab, "{selector}:is({each})")) else "*"
   var found: List<Text> = [exactly("{selector}:is({tag})", values)]
-  var left = tab.count(css("{selector}:not(.passage) > *")), nth = 0
+  var left = tab.count(css("{selector}:not({drawings}) > *")), nth = 0
   while left > 0 {
     nth += 1
     child = "{selector} > :nth-child({nth})"
@@ -103,14 +110,122 @@ fn describe_ink(marks: [Mark], place: Int, studied: Habit?) -> List<Text> {
   found
 }
 
-// All that's read out or written in type, with the letter's own words left blank.
-fn text_around(tab: BrowserTab, letter: Letter) -> Text {
-  var text = tab.screen().replace(transcript(letter.note).replace("\n", " "), "…")
-  for marks in letter.postscripts { text = text.replace(transcript(marks), "…") }
-  "{tab.title()}\n{text}"
+// Describes a character under the glass, as the child of `parent` at this place.
+fn describe_lifted(
+  parent: Str,
+  nth: Int,
+  specimen: Specimen,
+  zoom: F64,
+  habit: Habit,
+) -> List<Text> {
+  lifted = "{parent} > g:nth-child({nth})"
+  [
+    exactly(lifted, [("transform", "scale({zoom}) translate({-specimen.anchor}) {nib_transform}")]),
+    exactly("{lifted} > path", [("class", "whole"), ("d", specimen.glyph.path())]),
+    exactly("{lifted} > path", [("class", "telling"), ("d", specimen.glyph.path_of(habit))]),
+  ]
 }
 
-data Scene { neighbor: Neighbor, lessons: List<Habit>, misses: Int, suspect: Int?, studied: Habit? }
+fn specimens_of(letter: Letter, passage: Int, character: u8, habit: Habit) -> List<Specimen> {
+  var found = List<Specimen>()
+  for index, mark in letter.passage(passage) {
+    if mark.letter == character {
+      found.push(Specimen(letter, Clipping { passage, index, mark }, habit))
+    }
+  }
+
+  found
+}
+
+// Describes all that should be inside a postscript's pane, from its marks and the note's alone.
+fn describe_pane(
+  letter: Letter,
+  place: Int,
+  habit: Habit,
+  character: u8,
+  is_traced: Bool,
+) -> List<Text> {
+  (box, frame) = ("{pane_of(place)} .enlargement", Frame.for_any_hand(character, habit, 87, 108))
+  uses = specimens_of(letter, place, character, habit)
+  models = specimens_of(letter, note_passage, character, habit)
+  shown = min(2, uses.size)
+  count = shown.with_noun("{Char(character)}", "{Char(character)}’s")
+  var found: List<Text> = [
+    exactly("{box} > svg", [
+      ("viewBox", "-90 -60 180 120"),
+      ("role", "img"),
+      ("aria-label", if is_traced { "{count}, over a tracing of Silas’s" } else { count }),
+      ("aria-hidden", "{shown == 0}"),
+      ("style", "--nib: {(3.2 / frame.zoom).round_to(2)};"),
+    ]),
+    exactly("{box} > svg > line", [
+      ("class", "baseline"),
+      ("x1", "-87"),
+      ("x2", "87"),
+      ("y1", "{frame.y}"),
+      ("y2", "{frame.y}"),
+    ]),
+  ]
+  if shown == 0 { found.push(exactly("{box} > span", [("class", "absent")])) }
+  for i in 0..shown {
+    use = "{box} > svg > g:nth-of-type({i + 1})"
+    middle = if shown == 1 { 0.0 } else { 87.0 * F64(i) - 43.5 }
+    found.push(exactly(use, [
+      ("class", "use"),
+      ("transform", "translate({middle + frame.x} {frame.y})"),
+    ]))
+    found.append(describe_lifted(use, if is_traced { 2 } else { 1 }, uses[i], frame.zoom, habit))
+    if not is_traced { continue }
+    faintness = (0.45 / F64(models.size).sqrt()).round_to(2)
+    found.push(exactly("{use} > g", [("class", "tracing"), ("style", "--opacity: {faintness};")]))
+    for j, model in models {
+      found.append(describe_lifted("{use} > .tracing", j + 1, model, frame.zoom, habit))
+    }
+  }
+
+  found
+}
+
+fn expect_plain_glass(tab: BrowserTab, letter: Letter, habit: Habit, is_traced: Bool) {
+  offered = lens.characters(letter, habit)
+  expect tab.texts(css(".characters > *")).join("") == offered.utf8_lossy()
+  expect tab.count(css(exactly(".characters > button", [("aria-pressed", none)]))) == offered.size
+  expect tab.count(css(".characters *")) == 2 * offered.size
+
+  // The rarest character is the likeliest to leave some panes empty.
+  character = offered[offered.size - 1]
+  helpers.choose_character(tab, character)
+  for place, marks in letter.postscripts {
+    pane = describe_pane(letter, place, habit, character, is_traced)
+    expect pane.filter(selector => not is_there(tab, selector)) == []
+    expect tab.count(css("{pane_of(place)} .enlargement *")) == pane.size
+    absence = if marks.any(mark => mark.letter == character) {
+      ""
+    } else {
+      " No {Char(character)} here"
+    }
+
+    expect tab.texts(css(pane_of(place))) == ["Postscript {place + 1}{absence}"]
+  }
+}
+
+// All that's read out or written in type, with the letter's own words left blank.
+fn text_around(tab: BrowserTab, letter: Letter) -> Text {
+  desk = copy tab.screen().cut_text("(dialog:").0
+  var text = desk.replace(transcript(letter.note).replace("\n", " "), "…")
+  for marks in letter.postscripts { text = text.replace(transcript(marks), "…") }
+  "{tab.title()}\n{text}\n{tab.texts(css("dialog :is(header, .habits, footer)")).join("\n")}"
+}
+
+data Scene {
+  neighbor: Neighbor,
+  lessons: List<Habit>,
+  misses: Int,
+  suspect: Int?,
+  studied: Habit?,
+  is_magnified: Bool = false,
+  is_traced: Bool = false,
+}
 
 fn Scene.game(self, forged: Int) -> Game {
   var seed = 0
@@ -126,6 +241,8 @@ fn Scene.stage(self, tab: BrowserTab, game: Game) {
   switch_to(tab, game)
   if @studied is some(habit) { tab.click(habit.title) }
   if @suspect is some(place) { tab.click(postscript(place)) }
+  if @is_magnified { tab.click("Magnifying glass") }
+  if @is_traced { tab.click("Trace") }
 }
 
 fn expect_no_giveaway(scene: Scene) {
@@ -140,13 +257,17 @@ fn expect_no_giveaway(scene: Scene) {
     letter = letter_of(game)
     scene.stage(tab, game)
     expect page.filter(selector => not is_there(tab, selector)) == []
-    expect tab.count(css("main, main :not(.passage *)")) == page.size
+    expect tab.count(css("main, main :not({drawings} *)")) == page.size
     expect text_around(tab, letter) == text
 
     for place, marks in letter.postscripts {
       ink = describe_ink(marks, place, scene.studied)
       expect ink.filter(selector => not is_there(tab, selector)) == []
       expect tab.count(css(".postscript:nth-of-type({place + 1}) .passage *")) == ink.size
+    }
+
+    if scene.is_magnified {
+      expect_plain_glass(tab, letter, scene.studied else game.unlearned()[0], scene.is_traced)
     }
   }
 }
@@ -181,5 +302,30 @@ test "nor does the last letter give itself away, with one heart and one habit le
     misses: 2,
     suspect: 0,
     studied: none,
+  })
+}
+
+test "nor does the glass" {
+  set_time_limit(240s)
+  expect_no_giveaway(Scene {
+    neighbor: :pruitt,
+    lessons: [],
+    misses: 0,
+    suspect: none,
+    studied: none,
+    is_magnified: true,
+  })
+}
+
+test "nor does a tracing, with a pane marked" {
+  set_time_limit(240s)
+  expect_no_giveaway(Scene {
+    neighbor: :vesper,
+    lessons: [:loops],
+    misses: 1,
+    suspect: 3,
+    studied: :joins,
+    is_magnified: true,
+    is_traced: true,
   })
 }
