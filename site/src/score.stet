@@ -22,7 +22,9 @@ pub view Score(game: Game) {
     >
       <Icon name={icons.sticky_note}/>
       {game.sheets_left()}
-      <span class="noun">if game.sheets_left() == 1 { "sheet" } else { "sheets" }</span>
+      <span class="noun">
+        if game.sheets_left() == 1 { "sheet" } else { "sheets" }
+      </span>
     </span>
     <NewGameButton/>
   </div>
