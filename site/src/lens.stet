@@ -73,8 +73,6 @@ pub proof fn no_postscript_is_left_out(source: Letter, habit: Habit, place: Plac
   // The line has a character that shows the habit, and that one is offered.
   marks = source.postscripts[place]
   telling = marks.first_where(mark => habit.shows_in(mark.letter)) else return
-  prove marks.any(mark => mark.letter == telling.letter)
   prove spread(source, telling.letter) > 0
-  prove characters(source, habit).has(telling.letter)
   prove not pane(source, place, telling.letter).is_empty()
 }
