@@ -40,7 +40,7 @@ Silas's note, and then the five postscripts. It shows no figure, gauge or remark
 - Picking a postscript's pane marks that line. Accusing closes the glass, and Escape or Close keeps
   the mark. Whether the glass is open isn't saved.
 - A small character is at least 24 pixels high in a 390×700 window, and 36 in 1366×768. In both,
-  the whole glass fits without scrolling.
+  the whole glass fits without scrolling. In a much shorter window, it scrolls.
 
 ## Tracing paper
 
@@ -95,6 +95,19 @@ levels either side of their usual one.
 - No letter or lesson can be skipped, no heart comes back, and no lesson is forgotten.
 - A game has at most eight letters. It ends won with all six habits exposed, or lost with no hearts
   left, and never both. No move changes it after that.
+- A game starts with two sheets, each tracing takes one, and none comes back, so there are never more
+  than two tracings. One is made just when a letter is being read, a sheet is left, and the habit is
+  neither traced nor copied. It lasts until that letter's accusation.
+- Tracing changes no letter, then or later, and neither the hearts nor what the forger has learned.
+
+**Proved of what's chosen for the glass, for any letter and any habit** (lens.stet):
+
+- The characters offered are just those that show the habit and occur in a postscript, each once, with
+  those in the most postscripts first and ties in alphabetical order.
+- A pane has its own passage's first two uses of the character, or as many as there are. Each
+  postscript appears under at least one of the characters offered.
+- A tracing has each of the note's uses of the character and nothing else, and is never blank for a
+  character that's offered. Drawing these as they are on the paper is only tested.
 
 **Proved of the light table's stacks, for any line and any habit** (evidence.stet):
 
@@ -120,15 +133,20 @@ words is only tested for that.
   lessons and misses. For each of the eight letters, 10,000 games show no hint of it in the words,
   the earlier picks or Silas's hand. A bias of a few points in a hundred could pass, or of more if
   it goes with just one line.
-- That only the handwriting sets the forgery apart before an accusation. At three points in a game,
-  pages that are forged at each of the five places are compared, element by element. That covers a
-  fixed list of attributes (disguise.tests), so add any new one to it. It doesn't cover layout.
+- That only the handwriting sets the forgery apart before an accusation. In five scenes, of which
+  one has the glass open and another has it traced, pages that are forged at each of the five places
+  are compared, element by element. That covers a fixed list of attributes (disguise.tests), so add
+  any new one to it. It doesn't cover layout.
 - That a forgery varies as naturally as the other lines, that each new game has a new seed, and
   that the harder neighbors' habits are closer to Silas's.
 - That the saves which are accepted are just those that play can reach. For one seed and neighbor,
-  the test tries every order of lessons with every stage and count of misses.
+  the test tries every order of lessons with every stage and count of misses, and for one of those
+  orders, every tracing and count of sheets.
 - That the pen draws each habit at the size that its level says. A test measures the curves.
 - That the page draws the right strokes, stamps, hearts, figures and remarks.
+- That the glass draws the paper's own strokes, with a tracing under the traced habit alone, and that
+  it fits the two windows above at the promised size. Its scale follows from the character and the
+  habit, and not from either hand, and no ink leaves a pane even in the most extreme hands.
 - That a reload or a second tab shows the same game, and that no button in a tab that has fallen
   behind changes the save.
 - The keyboard and a phone's screen, and that no stamp covers a word.
