@@ -54,6 +54,26 @@ A game has two sheets, and no sheet comes back. The ending says how many were us
 - Tracing is a move, and is saved at once. It never changes a letter, the hearts or what the forger
   learns. A game that was saved before there was tracing paper has both sheets.
 
+## Rain
+
+It rains on letters 3, 5 and 7. The courtyard shows the rain for as long as that letter is on the
+table, and it's announced as "Letter 3 has crossed the courtyard in the rain." The other letters, the
+cards, the practice sheet and the endings stay dry.
+
+- Two drops land, and each smudges one word of four letters or more, with any punctuation that follows
+  it. One is in the note, between the greeting and the signature, and the other is in a postscript.
+- A smudged word is a pale blur. It keeps its place and its width, and hides no other word. It's still
+  read aloud, and its line is marked and accused as any other is.
+- It's no longer evidence. It's never lit, magnified, traced or stacked, and it doesn't count toward
+  the order in which the glass or the light table offers characters.
+- A drop never takes the last of the evidence. It spares a postscript's word if the rest of that line
+  wouldn't show all six habits, and a note's word if the rest of the note would lack a character that
+  postscripts use. So a line may be left with just one letter that shows a habit, but never with none.
+- Which words are smudged follows from the seed and the letter's number alone, so they never move. The
+  forgery is as likely to be hit as any other line. A game that was saved before there was rain opens
+  where it was, and has rain if its letter is a rainy one.
+- Rain changes no wording, no stroke outside the two words, and not which line is forged.
+
 ## What the brief left open
 
 - A wrong accusation costs a heart and shows the real forgery. Nothing gave the forger away, so they
