@@ -1,3 +1,5 @@
+import ./rain
+
 test "a game's eight letters never repeat a line" (seed: Int) {
   var lines = Set<Text>()
   for round in 0..8 {
@@ -14,6 +16,11 @@ test "every postscript shows each habit at least twice, so that one look can con
     text => Habit.all.any(habit => text.bytes.count(letter => habit.shows_in(letter)) < 2)
   )
   expect thin == []
+}
+
+test "every note and every postscript has a choice of words that the rain may smudge" {
+  expect notes.filter(text => rain.spare_in_note(text.bytes).size < 2) == []
+  expect afterthoughts.filter(text => rain.spare_in_postscript(text.bytes).size < 2) == []
 }
 
 test "words are refused if they lack a habit, or use a letter that a note might not have" {
