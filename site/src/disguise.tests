@@ -86,11 +86,14 @@ fn describe_ink(marks: [Mark], place: Int, studied: Habit?) -> List<Text> {
     (id, width) = ("word-{place}-{word.start}", (word.width + 9.0).round_to(1))
     bounce = F64(word.letters[0].mark.swell) / 80.0
     style = "width: {(width / 10.0).round_to(2)}em; top: {bounce}em;"
-    found.push(exactly("{paragraph} > svg", [
+    var values: List<(Text, Text?)> = [
       ("id", id),
       ("viewBox", "0 -27 {width} 46"),
       ("style", style),
-    ]))
+    ]
+    is_smudged = marks[word.start].is_smudged
+    if is_smudged { values.push(("class", "smudged")) }
+    found.push(exactly("{paragraph} > svg", values))
     for placed in word.letters {
       transform = "translate({placed.x.round_to(2)}) {nib_transform}"
       found.push(exactly("#{id} > path", [
@@ -100,7 +103,7 @@ fn describe_ink(marks: [Mark], place: Int, studied: Habit?) -> List<Text> {
         ("pathLength", "1"),
         ("style", "--turn: {placed.index};"),
       ]))
-      if studied is some(habit) and habit.shows_in(placed.mark.letter) {
+      if studied is some(habit) and habit.shows_in(placed.mark.letter) and not is_smudged {
         d = placed.glyph.path_of(habit)
         found.push(exactly("#{id} > path", [("class", "lit"), ("d", d), ("transform", transform)]))
       }
@@ -129,7 +132,7 @@ fn describe_lifted(
 fn specimens_of(letter: Letter, passage: Int, character: u8, habit: Habit) -> List<Specimen> {
   var found = List<Specimen>()
   for index, mark in letter.passage(passage) {
-    if mark.letter == character {
+    if mark.letter == character and not mark.is_smudged {
       found.push(Specimen(letter, Clipping { passage, index, mark }, habit))
     }
   }
@@ -199,7 +202,7 @@ fn expect_plain_glass(tab: BrowserTab, letter: Letter, habit: Habit, is_traced: 
     pane = describe_pane(letter, place, habit, character, is_traced)
     expect pane.filter(selector => not is_there(tab, selector)) == []
     expect tab.count(css("{pane_of(place)} .enlargement *")) == pane.size
-    absence = if marks.any(mark => mark.letter == character) {
+    absence = if marks.any(mark => mark.letter == character and not mark.is_smudged) {
       ""
     } else {
       " No {Char(character)} here"
@@ -317,7 +320,7 @@ test "nor does the glass" {
   })
 }
 
-test "nor does a tracing, with a pane marked" {
+test "nor does a tracing of a rainy letter, with a pane marked" {
   set_time_limit(240s)
   expect_no_giveaway(Scene {
     neighbor: :vesper,

@@ -10,12 +10,12 @@ pub data Clipping { passage: Int, index: Int, mark: Mark }
 // elsewhere.
 pub data Stack { key letter: u8, questioned: List<Clipping>, genuine: List<Clipping> }
 
-// Each use of a letter in a passage, from first to last.
+// Each use of a letter in a passage, from first to last. One that's smudged doesn't count.
 pub fn clip(marks: [Mark], passage: Int, letter: u8) -> List<Clipping> {
-  claim result.size == marks.count(mark => mark.letter == letter)
+  claim result.size == marks.count(mark => mark.reads_as(letter))
   claim every clipping in result {
     clipping.passage == passage
-      and clipping.mark.letter == letter
+      and clipping.mark.reads_as(letter)
       and 0 <= clipping.index < marks.size
       and clipping.mark == marks[clipping.index]
   }
@@ -24,7 +24,7 @@ pub fn clip(marks: [Mark], passage: Int, letter: u8) -> List<Clipping> {
 
   var clippings = List<Clipping>()
   for index, mark in marks {
-    if mark.letter == letter { clippings.push(Clipping { passage, index, mark }) }
+    if mark.reads_as(letter) { clippings.push(Clipping { passage, index, mark }) }
   }
 
   clippings
@@ -38,7 +38,7 @@ spec fn is_from(source: Letter, clipping: Clipping) -> Bool {
 // Each use of the letter in this passage has been lifted out.
 spec fn has_each(clippings: [Clipping], marks: [Mark], passage: Int, letter: u8) -> Bool {
   every index in 0..marks.size {
-    marks[index].letter != letter
+    not marks[index].reads_as(letter)
       or any clipping in clippings { clipping.passage == passage and clipping.index == index }
   }
 }
@@ -56,11 +56,11 @@ spec fn has_none_twice(clippings: [Clipping]) -> Bool {
 // that the forger wrote is ever held up as genuine, and no line is compared with itself.
 spec fn Stack.is_honest(self, source: Letter, place: Place) -> Bool {
   (every clipping in @questioned {
-    is_from(source, clipping) and clipping.mark.letter == @letter and clipping.passage == place
+    is_from(source, clipping) and clipping.mark.reads_as(@letter) and clipping.passage == place
   })
     and every clipping in @genuine {
       is_from(source, clipping)
-        and clipping.mark.letter == @letter
+        and clipping.mark.reads_as(@letter)
         and clipping.passage != place
         and clipping.passage != source.forged
     }
@@ -102,6 +102,12 @@ pub fn stacks(source: Letter, place: Place, habit: Habit) -> List<Stack> {
     has_none_twice(stack.questioned) and has_none_twice(stack.genuine)
   }
 
+  // Nothing from a smudged word is lifted.
+  claim every stack in result {
+    (every clipping in stack.questioned { not clipping.mark.is_smudged })
+      and every clipping in stack.genuine { not clipping.mark.is_smudged }
+  }
+
   // There's always something to show, and something to show it beside.
   claim not result.is_empty()
   claim every stack in result {
@@ -110,7 +116,7 @@ pub fn stacks(source: Letter, place: Place, habit: Habit) -> List<Stack> {
 
   claim every stack in result { habit.shows_in(stack.letter) }
   claim every mark in source.postscripts[place] {
-    if habit.shows_in(mark.letter) {
+    if mark.shows(habit) {
       any stack in result { stack.letter == mark.letter }
     }
   }

@@ -1,5 +1,6 @@
 import random
 import ./game { Game }
+import ./helpers { wet_stocking }
 import ./rivals { Rivals }
 import ./wording { Wording, postscript_count }
 
@@ -64,4 +65,16 @@ test "there's always something to stack, and only the forger's unlearned habits 
       expect found.all(stack => stack.finding(habit, source.writer) == expected)
     }
   }
+}
+
+test "neither side of a stack has a letter from a smudged word" {
+  // No. 5 is "P.S. your singing frightens the cat.", whose only f is in "frightens".
+  found = stacks(wet_stocking("blue", 4, "frightens"), 4, :loops)
+  expect found.map(stack => stack.letter).utf8_lossy() == "h"
+  expect sources(found[0].questioned) == [(4, 29)]
+
+  tails = stacks(wet_stocking("stocking", 1, "hiding"), 4, :tails)[0]
+  expect sources(tails.questioned) == [(4, 13), (4, 16), (4, 21)]
+  expect sources(tails.genuine)
+    == [(5, 63), (5, 77), (5, 87), (0, 14), (0, 33), (2, 17), (3, 16), (3, 21)]
 }

@@ -4,6 +4,7 @@ import json { Json }
 import random
 import ./habit { Habit }
 import ./letter { Letter, Place, betrays, imitates }
+import ./rain { Shower, rainy_letters }
 import ./rivals { Neighbor, Rivals }
 import ./wording { postscript_count }
 
@@ -128,6 +129,7 @@ table Choice | stream: Int {
   hands      | 100
   forgery    | 200
   penmanship | 300
+  rain       | 400
 }
 
 pub proof fn streams_are_not_shared(game: Game, other: Game, one: Choice, another: Choice) {
@@ -153,6 +155,26 @@ pub proof fn pick_follows_seed_and_round(one: Game, other: Game) {
   require one.seed == other.seed and one.round() == other.round()
 
   claim one.forged() == other.forged()
+}
+
+// Whether a rainy letter is on the table.
+pub fn Game.is_raining(self) -> Bool {
+  claim result == (@stage is :reading | :accused(_) and @round() + 1 is 3 | 5 | 7)
+
+  @stage is :reading | :accused(_) and rainy_letters.has(@round() + 1)
+}
+
+fn Game.shower(self) -> Shower {
+  var rng = random.stream(@seed, Choice.rain.stream + @round())
+  Shower(wording.deal(@seed, @round()), edit rng)
+}
+
+// The letter as it left the pen, before any rain.
+fn Game.dry_letter(self) -> Letter {
+  proved require @stage is :reading | :accused(_)
+
+  var rng = random.stream(@seed, Choice.penmanship.stream + @round())
+  Letter(wording.deal(@seed, @round()), @rivals(), @learned, @forged(), edit rng)
 }
 
 // The letter that's on the table, if there is one.
@@ -183,9 +205,28 @@ pub fn Game.letter(self) -> Letter? {
     }
   }
 
+  // Rain smudges two long words of a rainy letter, and changes nothing else.
+  claim if result is some(letter) {
+    if @is_raining() {
+      letter.is_rained_on(@dry_letter(), @shower())
+        and @shower().hits_two_words(wording.deal(@seed, @round()))
+    } else {
+      letter == @dry_letter() and letter.is_dry()
+    }
+  }
+
   if @stage is :practicing(_) | :ended { return none }
-  var rng = random.stream(@seed, Choice.penmanship.stream + @round())
-  Letter(wording.deal(@seed, @round()), @rivals(), @learned, @forged(), edit rng)
+  if not @is_raining() { return @dry_letter() }
+  @dry_letter().rained_on(wording.deal(@seed, @round()), @shower())
+}
+
+// A letter's smudges never move. No move, no neighbor and no lesson has any say in them.
+pub proof fn smudges_follow_seed_and_round(one: Game, other: Game, passage: Int, index: Int) {
+  require one.seed == other.seed and one.round() == other.round() and 0 <= passage <= 5
+
+  claim if one.letter() is some(first) and other.letter() is some(second) {
+    first.passage(passage).get(index)?.is_smudged == second.passage(passage).get(index)?.is_smudged
+  }
 }
 
 pub fn Game.sheets_left(self) -> Int {

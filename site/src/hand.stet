@@ -14,7 +14,11 @@ pub type Hand { pub readonly usual: Form }
 
 // One written character. Its `swell` makes its body a few percent larger or smaller, which is no
 // habit and tells nothing about the writer.
-pub data Mark { letter: u8, form: Form, swell: Int = 0 }
+pub data Mark { letter: u8, form: Form, swell: Int = 0, is_smudged: Bool = false }
+
+// A smudged mark is no evidence. It's no use of any character, and shows no habit.
+pub fn Mark.reads_as(self, character: u8) -> Bool { not @is_smudged and @letter == character }
+pub fn Mark.shows(self, habit: Habit) -> Bool { not @is_smudged and habit.shows_in(@letter) }
 
 pub const most_swell = 6
 
@@ -62,8 +66,12 @@ pub spec fn spells(marks: [Mark], text: [u8]) -> Bool {
   marks.size == text.size and every i in 0..text.size { marks[i].letter == text[i] }
 }
 
+pub spec fn is_dry(marks: [Mark]) -> Bool {
+  every mark in marks { not mark.is_smudged }
+}
+
 pub fn Hand.write(self, text: Str, edit rng: Rng) -> List<Mark> {
-  claim spells(result, text.bytes)
+  claim spells(result, text.bytes) and is_dry(result)
   claim @could_write(result)
 
   mood = varied(@usual, most_drift, edit rng)

@@ -26,6 +26,15 @@ path {
 .faded .ink { stroke-opacity: var(--faded, 0.33) }
 .lit { stroke-width: 2.1 }
 
+/* The ink has run into a wash. It only tints what it lies over, so it hides no other word. */
+.smudged {
+  filter: blur(0.34em) saturate(2) brightness(1.7);
+  opacity: 0.55;
+  mix-blend-mode: multiply;
+}
+
+.smudged .ink { stroke-width: 4 }
+
 /* The pen writes each letter in turn, starting after --wait. */
 .ink {
   animation: write 140ms linear calc(var(--wait, 0ms) + var(--turn) * var(--pace, 9ms)) backwards;

@@ -43,6 +43,7 @@ view Written(word: Word, name: Int, spotlight: Spotlight?) {
 
   <svg
     id="word-{name}-{word.start}"
+    class.smudged={word.letters[0].mark.is_smudged}
     viewBox="0 {-above_baseline} {@width} {line_height}"
     style.width="{@width / 10.0}em"
     style.top="{@bounce}em"
@@ -57,7 +58,7 @@ view Written(word: Word, name: Int, spotlight: Spotlight?) {
       />
     }
     if spotlight is some(light) {
-      for placed in word.letters if light.letters.has(placed.mark.letter) {
+      for placed in word.letters if light.letters.any(each => placed.mark.reads_as(each)) {
         <path class="lit" d={placed.glyph.path_of(light.habit)} transform={placement(placed)}/>
       }
     }

@@ -1,5 +1,5 @@
 // Finds the characters to set side by side under the magnifying glass. It goes by the words alone,
-// and never asks which line is forged.
+// passes over a smudged one, and never asks which line is forged.
 import ./evidence { Clipping, clip }
 import ./habit { Habit }
 import ./hand { Mark }
@@ -9,9 +9,9 @@ pub const pane_room = 2
 
 // How many of the postscripts have this character.
 fn spread(source: Letter, character: u8) -> Int {
-  claim result == source.postscripts.count(marks => marks.any(mark => mark.letter == character))
+  claim result == source.postscripts.count(marks => marks.any(mark => mark.reads_as(character)))
 
-  source.postscripts.count(marks => marks.any(mark => mark.letter == character))
+  source.postscripts.count(marks => marks.any(mark => mark.reads_as(character)))
 }
 
 // The characters that the glass offers for a habit.
@@ -37,8 +37,8 @@ spec fn are_first_uses(clippings: [Clipping], marks: [Mark], passage: Int, chara
     clipping = clippings[nth]
     clipping.passage == passage
       and marks.get(clipping.index) == clipping.mark
-      and clipping.mark.letter == character
-      and marks[..clipping.index].count(mark => mark.letter == character) == nth
+      and clipping.mark.reads_as(character)
+      and marks[..clipping.index].count(mark => mark.reads_as(character)) == nth
   }
 }
 
@@ -46,8 +46,9 @@ spec fn are_first_uses(clippings: [Clipping], marks: [Mark], passage: Int, chara
 pub fn pane(source: Letter, passage: Int, character: u8) -> List<Clipping> {
   require 0 <= passage <= 5
   claim never panics
-  claim result.size == min(2, source.passage(passage).count(mark => mark.letter == character))
+  claim result.size == min(2, source.passage(passage).count(mark => mark.reads_as(character)))
   claim are_first_uses(result, source.passage(passage), passage, character)
+  claim every clipping in result { not source.passage(passage)[clipping.index].is_smudged }
 
   var uses = clip(source.passage(passage), passage, character)
   uses.truncate(min(pane_room, uses.size))
@@ -57,8 +58,9 @@ pub fn pane(source: Letter, passage: Int, character: u8) -> List<Clipping> {
 // What's on the tracing paper: every use of the character in the note, and nothing else.
 pub fn tracing(source: Letter, character: u8) -> List<Clipping> {
   claim never panics
-  claim result.size == source.note.count(mark => mark.letter == character)
+  claim result.size == source.note.count(mark => mark.reads_as(character))
   claim are_first_uses(result, source.note, note_passage, character)
+  claim every clipping in result { not source.note[clipping.index].is_smudged }
 
   // A sheet is never spent on a blank.
   claim if spread(source, character) > 0 { not result.is_empty() }
@@ -72,7 +74,7 @@ pub proof fn no_postscript_is_left_out(source: Letter, habit: Habit, place: Plac
 
   // The line has a character that shows the habit, and that one is offered.
   marks = source.postscripts[place]
-  telling = marks.first_where(mark => habit.shows_in(mark.letter)) else return
+  telling = marks.first_where(mark => mark.shows(habit)) else return
   prove spread(source, telling.letter) > 0
   prove not pane(source, place, telling.letter).is_empty()
 }

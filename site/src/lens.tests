@@ -1,5 +1,5 @@
 import ./game { Game }
-import ./helpers { after_lessons, letter_of, stocking_game }
+import ./helpers { after_lessons, letter_of, stocking_game, wet_stocking }
 import ./letter { note_passage }
 import ./rivals { Neighbor }
 
@@ -45,4 +45,19 @@ test "for every habit, each postscript appears under some character" (
     expect not shown.is_empty()
     expect shown.all(clipping => source.passage(passage)[clipping.index] == clipping.mark)
   }
+}
+
+test "a smudged word doesn't count toward which characters are offered, or in what order" {
+  // Dry, four postscripts each have a b, a d and an h, and three have an l.
+  expect characters(wet_stocking("blue", 0, "boots."), :slant).utf8_lossy() == "tdhblk"
+
+  // No. 4's only a and c are in "back".
+  expect characters(wet_stocking("blue", 3, "back."), :joins).utf8_lossy() == "nraeumc"
+}
+
+test "a pane and a tracing pass over a smudged word" {
+  wet = wet_stocking("stocking", 2, "still")
+  expect pane(wet, 2, 't').map(each => each.index) == [14, 28] and pane(wet, 2, 'l') == []
+  expect pane(wet, note_passage, 't').map(each => each.index) == [6, 80]
+  expect tracing(wet, 'g').map(each => each.index) == [63, 77, 87]
 }

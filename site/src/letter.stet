@@ -1,7 +1,8 @@
 // A love letter with five postscripts, of which one is forged. The brief's rules are claimed here.
 import random { Rng }
 import ./habit { Habit }
-import ./hand { Hand, Mark, spells }
+import ./hand { Hand, Mark, is_dry, spells }
+import ./rain { Shower, Splash }
 import ./rivals { Rivals }
 import ./wording { Wording, postscript_count }
 
@@ -31,15 +32,16 @@ pub type Letter {
       or imitates(@postscripts[@forged], habit, @writer)
   }
   // Every letter in the forgery also appears in the genuine note, and it has letters that show each
-  // habit. The same goes for the other postscripts, or the words would give it away.
+  // habit. The same goes for the other postscripts, or the words would give it away. A smudged
+  // letter counts for neither.
   claim every marks in @postscripts {
     every mark in marks {
-      any genuine in @note { genuine.letter == mark.letter }
+      any genuine in @note { genuine.reads_as(mark.letter) }
     }
   }
   claim every marks in @postscripts {
     every habit: Habit {
-      any mark in marks { habit.shows_in(mark.letter) }
+      any mark in marks { mark.shows(habit) }
     }
   }
 
@@ -48,7 +50,7 @@ pub type Letter {
 pub spec fn betrays(marks: [Mark], habit: Habit, writer: Hand) -> Bool {
   is_under = every mark in marks { mark.form.level(habit) <= writer.least(habit) - 8 }
   is_over = every mark in marks { mark.form.level(habit) >= writer.most(habit) + 8 }
-  (any mark in marks { habit.shows_in(mark.letter) }) and (is_under or is_over)
+  (any mark in marks { mark.shows(habit) }) and (is_under or is_over)
 }
 
 pub spec fn imitates(marks: [Mark], habit: Habit, writer: Hand) -> Bool {
@@ -59,6 +61,10 @@ pub spec fn Letter.says(self, wording: Wording) -> Bool {
   spells(@note, wording.note.bytes) and every place in 0..postscript_count {
     spells(@postscripts[place], wording.postscripts[place].bytes)
   }
+}
+
+pub spec fn Letter.is_dry(self) -> Bool {
+  is_dry(@note) and every marks in @postscripts { is_dry(marks) }
 }
 
 pub fn Letter.new(
@@ -73,7 +79,7 @@ pub fn Letter.new(
   claim result.writer == rivals.writer and result.forged == forged
 
   // The words are the ones that were dealt, whichever postscript is forged.
-  claim result.says(wording)
+  claim result.says(wording) and result.is_dry()
   claim every habit: Habit {
     if learned.has(habit) {
       imitates(result.postscripts[forged], habit, rivals.writer)
@@ -102,4 +108,41 @@ pub fn Letter.passage(self, number: Int) -> [Mark] {
   claim if 0 <= number < 5 { result == @postscripts[number] } else { result == @note }
 
   if number == note_passage { @note } else { @postscripts[number] }
+}
+
+// The same marks, stroke for stroke, of which just those under the splash are smudged.
+spec fn is_splashed(wet: [Mark], dry: [Mark], splash: Splash) -> Bool {
+  wet.size == dry.size and every index in 0..dry.size {
+    wet[index] == Mark { ..dry[index], is_smudged: splash.covers(index) }
+  }
+}
+
+fn splashed(dry: [Mark], splash: Splash) -> List<Mark> {
+  claim is_splashed(result, dry, splash)
+
+  List.filled_by(dry.size, index => Mark { ..dry[index], is_smudged: splash.covers(index) })
+}
+
+// It's the dry letter, but for the shower's two smudges.
+pub spec fn Letter.is_rained_on(self, dry: Letter, shower: Shower) -> Bool {
+  @writer == dry.writer
+    and @forged == dry.forged
+    and is_splashed(@note, dry.note, shower.on_note)
+    and every place in 0..postscript_count {
+      if place == shower.place {
+        is_splashed(@postscripts[place], dry.postscripts[place], shower.on_postscript)
+      } else {
+        @postscripts[place] == dry.postscripts[place]
+      }
+    }
+}
+
+pub fn Letter.rained_on(self, wording: Wording, shower: Shower) -> Letter {
+  proved require @says(wording) and shower.leaves_evidence(wording)
+  claim never panics
+  claim result.is_rained_on(self, shower)
+
+  var postscripts = copy @postscripts
+  postscripts[shower.place] = splashed(@postscripts[shower.place], shower.on_postscript)
+  Letter { ..self, note: splashed(@note, shower.on_note), postscripts }
 }

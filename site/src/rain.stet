@@ -6,6 +6,9 @@ import ./wording { Wording, postscript_count, shared_letters }
 
 const least_letters = 4
 
+// The letters that it rains on, as they're numbered on the page.
+pub const rainy_letters = [3, 5, 7]
+
 // The characters of a passage that one drop wets, from `start` up to `end`.
 pub data Splash { start: Int, end: Int }
 
