@@ -15,6 +15,8 @@
 
 .stars { stroke: #fff4d8; stroke-width: 1.8 }
 .moon { fill: #fff1c9 }
+.overcast { fill: #46506f; opacity: 0.8 }
+.clouds { fill: #737b9c }
 .skyline { fill: #53406f }
 .far-wall { fill: #665079 }
 .left-wall { fill: #3d3f6b }
@@ -37,6 +39,15 @@
 .leaves { fill: #28504f }
 .rope { fill: none; stroke: #eadfc6; stroke-width: 1 }
 .heart { fill: var(--rose); animation: sway 2.4s ease-in-out 4 alternate }
+
+.rain {
+  stroke: #cfe2ff;
+  stroke-opacity: 0.55;
+  stroke-width: 0.9;
+  stroke-linecap: round;
+  stroke-dasharray: 9 38;
+  animation: fall 420ms linear infinite;
+}
 
 text {
   fill: var(--moonlight);
@@ -67,6 +78,7 @@ text {
   32%, 62% { offset-distance: 50% }
 }
 
+@keyframes fall { to { stroke-dashoffset: -47 } }
 @keyframes scribble { to { translate: -3px 1px } }
 @keyframes sway { 25% { rotate: 10deg } 75% { rotate: -10deg } }
 

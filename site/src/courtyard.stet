@@ -27,9 +27,9 @@ pub view Courtyard(game: Game) {
     class="courtyard mood-{@mood.name}"
     viewBox="0 0 420 180"
     role="img"
-    aria-label={@mood.caption}
+    aria-label={if game.is_raining() { "{@mood.caption} It’s raining." } else { @mood.caption }}
   >
-    <Sky/>
+    <Sky is_overcast={game.is_raining()}/>
     <FarHouse/>
     <Casement x={210} y={84} is_lit={true} is_shut={false}>
       <Meddler neighbor={game.neighbor}/>
@@ -52,6 +52,7 @@ pub view Courtyard(game: Game) {
     <text x="376" y="139">"Posy"</text>
     <Garden/>
     <WashingLine key={(game.seed, game.round())} mood={@mood}/>
+    if game.is_raining() { <Rain/> }
     if @mood is :caught | :fooled {
       <g class="outburst">
         <path d="M236 28h40q6 0 6 6v12q0 6-6 6h-34l-12 10l4-11q-4-1-4-5v-12q0-6 6-6z"/>
@@ -63,7 +64,7 @@ pub view Courtyard(game: Game) {
   </svg>
 }
 
-view Sky() {
+view Sky(is_overcast: Bool) {
   <linearGradient id="dusk" x2="0" y2="1">
     <stop offset="0" stop-color="#2b2c62"/>
     <stop offset="0.3" stop-color="#7d4f86"/>
@@ -71,8 +72,25 @@ view Sky() {
   </linearGradient>
   <rect width="420" height="180" fill="url(#dusk)"/>
   <rect class="nightfall" width="420" height="180"/>
-  <path class="stars" d="M112 12h0M139 27h0M166 9h0M243 11h0M268 19h0M322 9h0M104 36h0"/>
-  <path class="moon" d="M303 13a11 11 0 1 0 10 16a9.5 9.5 0 0 1-10-16z"/>
+  if is_overcast {
+    <rect class="overcast" width="420" height="180"/>
+    <path
+      class="clouds"
+      d="M60 0v20q16 18 36 6q16 14 34 0q20 8 30-8q50 10 100 0q12 16 30 8q18 14 34 0q20 10 36-6V0z"
+    />
+  } else {
+    <path class="stars" d="M112 12h0M139 27h0M166 9h0M243 11h0M268 19h0M322 9h0M104 36h0"/>
+    <path class="moon" d="M303 13a11 11 0 1 0 10 16a9.5 9.5 0 0 1-10-16z"/>
+  }
+}
+
+// Each streak is a dashed line. They start at uneven heights, so the drops don't fall in rows.
+view Rain() {
+  <g class="rain">
+    for i in 0..40 {
+      <path d="M{12 * i} {-(i * i * 17 % 47)}l-58 232"/>
+    }
+  </g>
 }
 
 view FarHouse() {

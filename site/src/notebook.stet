@@ -27,12 +27,13 @@ table hint(habit: Habit) -> Str {
 
 pub view Notebook(game: Game, writer: Hand) {
   live called = game.neighbor.called
+  live weather = if game.is_raining() { " in the rain" } else { "" }
 
   <section class="panel" aria-label="Notebook">
     // A first visit leaves the focus alone, and a later letter takes it from the button that's
     // gone.
     <h2 id="headline" tabindex="-1" autofocus={game.round() > 0}>
-      "Letter {game.round() + 1} has crossed the courtyard."
+      "Letter {game.round() + 1} has crossed the courtyard{@weather}."
     </h2>
     <p class="story">
       if game.learned.is_empty() {

@@ -42,7 +42,7 @@ test "the light table opens on the habit being studied, and lights the letters t
 
 test "the cards are in Silas's usual hand, and say which habits have been copied" {
   tab = open_game(after_lessons(start, [:tails, :slant]))
-  expect tab.texts(css("#headline")) == ["Letter 3 has crossed the courtyard."]
+  expect tab.texts(css("#headline")) == ["Letter 3 has crossed the courtyard in the rain."]
   expect tab.has_text(css(".story"), "now copies 2 of Silas’s 6 habits")
   expect tab.texts(css(".copied .title")) == ["Slant", "Tails"]
   tab.click("Tails, copied")

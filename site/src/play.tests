@@ -72,7 +72,7 @@ test "an old ending left open in a tab doesn't wipe out the game that's been pla
   play_elsewhere(tab, since)
   tab.click("Play against Mrs. Pruitt")
   expect saved_game(tab) == since
-  expect tab.texts(css("#headline")) == ["Letter 5 has crossed the courtyard."]
+  expect tab.texts(css("#headline")) == ["Letter 5 has crossed the courtyard in the rain."]
 }
 
 // One game for each screen that the page can show.

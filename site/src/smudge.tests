@@ -139,6 +139,7 @@ test "an old save opens with its smudges, which keep to their own room in either
   expect_smudges(tab)
   expect_all_words(tab)
   expect hearts(tab) == "1 of 3 hearts left" and sheets(tab) == "2 sheets of tracing paper left"
+  expect tab.is_visible(css(".rain"))
   expect not tab.overflows_horizontally(css("html"))
 
   // Each is as wide as its dry word would be, and has its box to itself.
