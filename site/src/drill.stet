@@ -2,7 +2,7 @@
 import random
 import ./game { Game }
 import ./habit { Habit }
-import ./hand { Mark, spells }
+import ./hand { Mark, is_dry, spells }
 import ./letter { imitates }
 
 pub const attempt_count = 4
@@ -26,6 +26,7 @@ pub fn Drill.new(game: Game, habit: Habit) -> Drill {
   // The model and every attempt are the whole phrase.
   claim spells(result.model, phrase(habit).bytes)
   claim every marks in result.attempts { spells(marks, phrase(habit).bytes) }
+  claim is_dry(result.model) and every marks in result.attempts { is_dry(marks) }
 
   // The habit starts out as the neighbor's own, and by dawn it's as the next forgery will have it.
   claim imitates(result.attempts[0], habit, game.rivals().neighbor)

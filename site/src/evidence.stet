@@ -124,6 +124,16 @@ pub fn stacks(source: Letter, place: Place, habit: Habit) -> List<Stack> {
   claim every i in 1..result.size { result[i - 1].questioned.size >= result[i].questioned.size }
 
   all = habit.letters.bytes.map(letter => Stack(source, place, letter))
+
+  // Each legible letter of the line is in one of them.
+  prove every mark in source.postscripts[place] {
+    if mark.shows(habit) {
+      any stack in all {
+        stack.letter == mark.letter and not stack.questioned.is_empty()
+      }
+    }
+  }
+
   all.filter(stack => not stack.questioned.is_empty()).sorted_by(stack => -stack.questioned.size)
 }
 

@@ -1,7 +1,7 @@
 // The last letter of a game, which has one postscript and no puzzle.
 import random
 import ./game { Game }
-import ./hand { Mark, spells }
+import ./hand { Mark, is_dry, spells }
 
 pub data Farewell { note: List<Mark>, postscript: List<Mark> }
 
@@ -14,6 +14,7 @@ const last_hope = "Dearest Posy,\nYou have stopped answering, and I cannot think
 pub fn Farewell.new(game: Game) -> Farewell {
   claim spells(result.note, (if game.is_won() { confession } else { last_hope }).bytes)
   claim not result.postscript.is_empty()
+  claim is_dry(result.note) and is_dry(result.postscript)
 
   // A forger who confesses has learned all of Silas's hand, so either ending's note is in it.
   claim game.rivals().writer.could_write(result.note)

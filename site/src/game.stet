@@ -3,7 +3,7 @@
 import json { Json }
 import random
 import ./habit { Habit }
-import ./letter { Letter, Place, betrays, imitates }
+import ./letter { Letter, Place, betrays, imitates, smudges_lie_under_shower }
 import ./rain { Shower, rainy_letters }
 import ./rivals { Neighbor, Rivals }
 import ./wording { postscript_count }
@@ -226,6 +226,19 @@ pub proof fn smudges_follow_seed_and_round(one: Game, other: Game, passage: Int,
 
   claim if one.letter() is some(first) and other.letter() is some(second) {
     first.passage(passage).get(index)?.is_smudged == second.passage(passage).get(index)?.is_smudged
+  }
+
+  first = one.letter() else return
+  second = other.letter() else return
+  prove one.is_raining() == other.is_raining()
+  prove first.passage(passage).size == second.passage(passage).size
+  if not (0 <= index < first.passage(passage).size) { return }
+  if one.is_raining() {
+    smudges_lie_under_shower(first, one.dry_letter(), one.shower(), passage, index)
+    smudges_lie_under_shower(second, other.dry_letter(), other.shower(), passage, index)
+  } else {
+    prove not first.passage(passage)[index].is_smudged
+    prove not second.passage(passage)[index].is_smudged
   }
 }
 

@@ -17,8 +17,17 @@ pub type Hand { pub readonly usual: Form }
 pub data Mark { letter: u8, form: Form, swell: Int = 0, is_smudged: Bool = false }
 
 // A smudged mark is no evidence. It's no use of any character, and shows no habit.
-pub fn Mark.reads_as(self, character: u8) -> Bool { not @is_smudged and @letter == character }
-pub fn Mark.shows(self, habit: Habit) -> Bool { not @is_smudged and habit.shows_in(@letter) }
+pub fn Mark.reads_as(self, character: u8) -> Bool {
+  claim if @is_smudged { not result } else { result == (@letter == character) }
+
+  not @is_smudged and @letter == character
+}
+
+pub fn Mark.shows(self, habit: Habit) -> Bool {
+  claim if @is_smudged { not result } else { result == habit.shows_in(@letter) }
+
+  not @is_smudged and habit.shows_in(@letter)
+}
 
 pub const most_swell = 6
 

@@ -4,7 +4,7 @@ import ./habit { Habit }
 import ./hand { Hand, Mark, is_dry, spells }
 import ./rain { Shower, Splash }
 import ./rivals { Rivals }
-import ./wording { Wording, postscript_count }
+import ./wording { Wording, postscript_count, shared_letters }
 
 // A postscript's place on the page, from the top.
 pub type Place = Int where 0 <= it < postscript_count
@@ -142,7 +142,65 @@ pub fn Letter.rained_on(self, wording: Wording, shower: Shower) -> Letter {
   claim never panics
   claim result.is_rained_on(self, shower)
 
+  // Rain changes no mark's form, so the forgery is as like anyone's hand as it was.
+  claim every hand: Hand {
+    every habit: Habit {
+      imitates(result.postscripts[@forged], habit, hand)
+        == imitates(@postscripts[@forged], habit, hand)
+    }
+  }
+
+  note = splashed(@note, shower.on_note)
   var postscripts = copy @postscripts
   postscripts[shower.place] = splashed(@postscripts[shower.place], shower.on_postscript)
-  Letter { ..self, note: splashed(@note, shower.on_note), postscripts }
+
+  // Each character of a postscript still has a match in the note.
+  prove every character in shared_letters.bytes {
+    any genuine in note { genuine.reads_as(character) }
+  }
+
+  prove every place in 0..postscript_count {
+    spells(postscripts[place], wording.postscripts[place].bytes)
+  }
+
+  prove every marks in postscripts {
+    every mark in marks { shared_letters.bytes.has(mark.letter) }
+  }
+
+  // The forgery still shows every habit, so whatever gave it away when it was dry still does.
+  spec dry = @postscripts[@forged]
+  spec wet = postscripts[@forged]
+  prove wet.size == dry.size and every i in 0..dry.size { wet[i].form == dry[i].form }
+  prove every habit: Habit {
+    any mark in postscripts[shower.place] { mark.shows(habit) }
+  }
+
+  prove every marks in postscripts {
+    every habit: Habit {
+      any mark in marks { mark.shows(habit) }
+    }
+  }
+
+  prove every habit: Habit {
+    imitates(wet, habit, @writer) == imitates(dry, habit, @writer)
+  }
+
+  prove every habit: Habit { betrays(wet, habit, @writer) == betrays(dry, habit, @writer) }
+  Letter { ..self, note, postscripts }
+}
+
+// So which marks are smudged depends on the shower, and not on who wrote them.
+pub proof fn smudges_lie_under_shower(
+  wet: Letter,
+  dry: Letter,
+  shower: Shower,
+  passage: Int,
+  index: Int,
+) {
+  require dry.is_dry() and wet.is_rained_on(dry, shower)
+  require 0 <= passage <= 5 and 0 <= index < wet.passage(passage).size
+
+  claim wet.passage(passage)[index].is_smudged
+    == ((passage == 5 and shower.on_note.covers(index))
+      or (passage == shower.place and shower.on_postscript.covers(index)))
 }

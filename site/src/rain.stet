@@ -12,7 +12,11 @@ pub const rainy_letters = [3, 5, 7]
 // The characters of a passage that one drop wets, from `start` up to `end`.
 pub data Splash { start: Int, end: Int }
 
-pub fn Splash.covers(self, index: Int) -> Bool { @start <= index < @end }
+pub fn Splash.covers(self, index: Int) -> Bool {
+  claim result == (index >= @start and index <= @end - 1)
+
+  @start <= index < @end
+}
 
 // One whole word of four letters or more, with its punctuation.
 spec fn Splash.is_long_word(self, text: [u8]) -> Bool {
