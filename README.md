@@ -73,6 +73,8 @@ cards, the practice sheet and the endings stay dry.
   forgery is as likely to be hit as any other line. A game that was saved before there was rain opens
   where it was, and has rain if its letter is a rainy one.
 - Rain changes no wording, no stroke outside the two words, and not which line is forged.
+- The rain stands still for anyone who has asked for reduced motion. In a wide, short window, such as
+  1366×768, the courtyard makes way for the light table after an accusation, in any weather.
 
 ## What the brief left open
 
@@ -100,10 +102,23 @@ levels either side of their usual one.
   exactly one isn't.
 - For each habit that the forger hasn't learned, the forgery is in the neighbor's own range, and all
   of it is at least eight levels to one side of Silas's. There's always at least one such habit.
-- Every postscript has letters that show each habit, and all its characters appear in the note.
+- Every postscript has letters that show each habit, and all its characters appear in the note. A
+  smudged word counts for neither.
 - The words are the ones that were dealt, whichever postscript is forged.
 - Which one is forged follows from the seed and the letter's number alone. The neighbor has no say
   in it, and nor does how the earlier letters went.
+
+**Proved of the rain** (rain.stet, letter.stet and game.stet):
+
+- Letters 3, 5 and 7 each have just two smudges, and the others have none. Each smudge is one whole
+  word of four letters or more. One is in a postscript, and one is in the note, on neither its first
+  line nor its last.
+- Apart from which words are smudged, a rainy letter is the same as it would be dry.
+- The smudges follow from the seed and the letter's number alone, so neither a tracing nor the
+  accusation moves them.
+- No pane, tracing or stack is given anything from a smudged word. In the two lists below, a smudged
+  character doesn't count as a use or as occurring. That it's never lit is only tested.
+- The practice sheet and the endings have no smudges (drill.stet and farewell.stet).
 
 **Proved of every move** (game.stet):
 
@@ -143,7 +158,8 @@ forgery (drill.stet), and whose hand writes each ending (farewell.stet).
 **Where the proofs stop.** They're about levels and moves, and none covers the pen, the views, or
 play.stet, which hands the game to the views and saves it. They hold for calls that return. Making
 the hands, writing a letter from its words and stacking it are proved not to panic, but dealing the
-words is only tested for that.
+words and choosing where the rain lands are only tested for that. A test checks that every note and
+postscript has a word to spare, so it will catch a new one that doesn't.
 
 **Checked as it runs:** a save is tested against the claims on `Game` each time that it's read.
 
@@ -151,12 +167,12 @@ words is only tested for that.
 
 - That the forged line is a fair pick. It's counted in 5,000 games for each neighbor and each mix of
   lessons and misses. For each of the eight letters, 10,000 games show no hint of it in the words,
-  the earlier picks or Silas's hand. A bias of a few points in a hundred could pass, or of more if
-  it goes with just one line.
+  the smudges, the earlier picks or Silas's hand. A bias of a few points in a hundred could pass, or
+  of more if it goes with just one line.
 - That only the handwriting sets the forgery apart before an accusation. In five scenes, of which
-  one has the glass open and another has it traced, pages that are forged at each of the five places
-  are compared, element by element. That covers a fixed list of attributes (disguise.tests), so add
-  any new one to it. It doesn't cover layout.
+  one has the glass open and another has it traced in the rain, pages that are forged at each of the
+  five places are compared, element by element. That covers a fixed list of attributes
+  (disguise.tests), so add any new one to it. It doesn't cover layout.
 - That a forgery varies as naturally as the other lines, that each new game has a new seed, and
   that the harder neighbors' habits are closer to Silas's.
 - That the saves which are accepted are just those that play can reach. For one seed and neighbor,
@@ -167,11 +183,15 @@ words is only tested for that.
 - That the glass draws the paper's own strokes, with a tracing under the traced habit alone, and that
   it fits the two windows above at the promised size. Its scale follows from the character and the
   habit, and not from either hand, and no ink leaves a pane even in the most extreme hands.
+- That the smudges vary from game to game, and that the page marks just those two words as smudged,
+  keeps their width, lights no part of them and reads them aloud. So too the courtyard's rain and the
+  line that announces it.
 - That a reload or a second tab shows the same game, and that no button in a tab that has fallen
   behind changes the save.
 - The keyboard and a phone's screen, and that no stamp covers a word.
 
-Whether a difference can be seen by eye was judged from pictures, and isn't checked.
+Whether a difference can be seen by eye was judged from pictures, and isn't checked. The same goes
+for the blur: that it hides its own word's strokes, and no other word.
 
 ## The code
 
@@ -179,7 +199,7 @@ It's all in site/src, with each file's tests and styles beside it.
 
 | Part | Files |
 |-|-|
-| The rules | habit, hand, rivals, wording, letter, game, lens, evidence, drill, farewell |
+| The rules | habit, hand, rivals, wording, rain, letter, game, lens, evidence, drill, farewell |
 | From marks to curves | alphabet, pen, curve, script, pile |
 | The state | play |
 | The views | app, courtyard, score, notebook, sheet, ink, magnifier, pane, verdict, light_table, gauge, report, practice, ending, new_game |
