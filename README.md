@@ -96,31 +96,35 @@ cards, the practice sheet and the endings stay dry.
 Each written character has a level from 0 to 100 for each habit. A writer's normal range is six
 levels either side of their usual one.
 
+The proofs are about those levels, the words and the moves. That the page draws them faithfully, and
+that it saves and restores a game, is only tested. All through these lists, a character in a smudged
+word doesn't count as a use, a match or a sign of a habit.
+
 **Proved of every letter of every game** (letter.stet and game.stet):
 
 - There are five postscripts. The note and four of them are wholly within Silas's normal range, and
   exactly one isn't.
 - For each habit that the forger hasn't learned, the forgery is in the neighbor's own range, and all
   of it is at least eight levels to one side of Silas's. There's always at least one such habit.
-- Every postscript has letters that show each habit, and all its characters appear in the note. A
-  smudged word counts for neither.
-- The words are the ones that were dealt, whichever postscript is forged.
-- Which one is forged follows from the seed and the letter's number alone. The neighbor has no say
-  in it, and nor does how the earlier letters went.
+- Every postscript has at least one character that shows each habit, and all its characters have a
+  match in the note. Which characters show a habit is a list in habit.stet, and that the pen really
+  shows it in them is only tested.
+- The words, and which postscript is forged, follow from the game's seed and the letter's number alone.
+  The neighbor has no say in them, and nor does how the earlier letters went. That the pick is fair,
+  and that neither the words nor the smudges hint at it, is only tested.
 
 **Proved of the rain** (rain.stet, letter.stet and game.stet):
 
 - Letters 3, 5 and 7 each have just two smudges, and the others have none. Each smudge is one whole
-  word of four letters or more. One is in a postscript, and one is in the note, on neither its first
-  line nor its last.
+  word of four letters or more. One is in a postscript, and one is in the note, between the greeting
+  and the signature.
 - Apart from which words are smudged, a rainy letter is the same as it would be dry.
 - The smudges follow from the seed and the letter's number alone, so neither a tracing nor the
   accusation moves them.
-- No pane, tracing or stack is given anything from a smudged word. In the two lists below, a smudged
-  character doesn't count as a use or as occurring. That it's never lit is only tested.
+- No pane, tracing or stack is given anything from a smudged word. That it's never lit is only tested.
 - The practice sheet and the endings have no smudges (drill.stet and farewell.stet).
 
-**Proved of every move** (game.stet):
+**Proved of every move within a game** (game.stet):
 
 - Silas's hand and the neighbor's own stay the same all through a game.
 - An accusation leaves the letter as it was. It costs one of three hearts if it's wrong, and nothing
@@ -131,8 +135,8 @@ levels either side of their usual one.
 - A game has at most eight letters. It ends won with all six habits exposed, or lost with no hearts
   left, and never both. No move changes it after that.
 - A game starts with two sheets, each tracing takes one, and none comes back, so there are never more
-  than two tracings. One is made just when a letter is being read, a sheet is left, and the habit is
-  neither traced nor copied. It lasts until that letter's accusation.
+  than two tracings. Trace works if a letter is being read, a sheet is left, and the habit is neither
+  traced nor copied. Otherwise it does nothing. A tracing lasts until that letter's accusation.
 - Tracing changes no letter, then or later, and neither the hearts nor what the forger has learned.
 
 **Proved of what's chosen for the glass, for any letter and any habit** (lens.stet):
@@ -146,20 +150,25 @@ levels either side of their usual one.
 
 **Proved of the light table's stacks, for any line and any habit** (evidence.stet):
 
-- There's a stack for each letter of the line that shows the habit, and none for another letter.
+- There's a stack for each character of the line that shows the habit, and none for any other.
   The commonest comes first, and there's always at least one.
-- A stack has each use of its letter in that line, and each of Silas's uses elsewhere, just once.
+- A stack has each use of its character in that line, and each of Silas's uses elsewhere, just once.
   Neither side is ever empty, and nothing from the forgery is stacked as Silas's.
-- A finding of less, normal or more is true of the whole line, so Silas's lines are always normal.
+- A stack is found to be below, within or above Silas's range, and that's true of its whole line. So
+  his own lines are always found within it. The remark and figures that report this are only tested.
 
-It's also proved that the forger's practice takes the habit from their own range to that of the next
-forgery (drill.stet), and whose hand writes each ending (farewell.stet).
+**Proved of the practice sheet and the endings** (drill.stet and farewell.stet):
 
-**Where the proofs stop.** They're about levels and moves, and none covers the pen, the views, or
-play.stet, which hands the game to the views and saves it. They hold for calls that return. Making
-the hands, writing a letter from its words and stacking it are proved not to panic, but dealing the
-words and choosing where the rain lands are only tested for that. A test checks that every note and
-postscript has a word to spare, so it will catch a new one that doesn't.
+- The forger's first attempt has the habit in their own range, and the last is in the hand of the next
+  forgery. Nothing is proved of the hand in the two between.
+- Either ending's note is within Silas's range. Its postscript is in the neighbor's own hand after a
+  win, and in the hand that they forge in after a loss.
+
+**Where the proofs stop.** None covers the pen, the views, or play.stet, which hands the game to the
+views and saves it. Nor do they rule out every crash. Making the hands, writing a letter from its words
+and stacking it are proved not to crash, but choosing the words and where the rain lands are only
+tested for that. The rain would crash on a note or postscript with no word that it may smudge, so a
+test checks that each has one.
 
 **Checked as it runs:** a save is tested against the claims on `Game` each time that it's read.
 
