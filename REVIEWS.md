@@ -55,3 +55,61 @@ README.md gives the first four as deliberate.
    click twice in one spot, 0.7 seconds apart. On "Magnifying glass" at 1366×730, the second click
    lands on Trace, and spends a sheet. On "Accuse no. 3" at 390×700, it names the slant. A quick double
    click did no harm.
+
+## 2027-01-08, a second look (46078a9)
+
+I found two bugs. In each, a browser's color setting makes the handwriting hard or impossible to read.
+I saw no wrong verdict, no lost game and no proved rule broken.
+
+### What I tried
+
+I played the built site in headless Chromium, and looked where the review above didn't. Phones and
+color settings were emulated. I didn't try another browser, a real device or a screen reader.
+
+- Whether the hardest letters can be solved from the ink alone. I took letter 7 against Madame Vesper,
+  with seeds 1001 to 1060 and each habit as the last one left. A script measured the lit strokes on
+  the paper, and accused the line least like the note. It was right in all 360. In those letters, at
+  360 pixels wide, no ink left the paper's sides, and no lit stroke left the light table.
+- Forced colors in a dark and a light theme, automatic dark mode, a 24-pixel default font, a phone on
+  its side, and turning it upright with the glass open.
+- Going Back to a cached page, and waking a frozen tab, after moves in another tab. Both caught up.
+- A save cleared during play, one replaced and then put back, and storage that can't even be read.
+  With the last, the game plays on and gives a notice.
+- The accessibility tree of a rainy letter, the glass, a verdict and a loss. The glass's tab order,
+  Enter with and without a mark, and where the focus goes as each dialog closes.
+- Where the lifted letters take off, in four windows. They start on their own ink, except after an
+  accusation from the glass at 1366×768, when they start up to 13 pixels off.
+- 3,000 random clicks with no reload, which made 250 moves. There was no error, no heart or sheet
+  came back, and the heap stayed at about 11 MB.
+
+"The save" is the same as above.
+
+### Bugs
+
+1. **With forced colors (Windows' contrast themes), the glass is see-through, and smudges vanish.**
+   - Input: emulate `forced-colors: active` and `prefers-color-scheme: dark`, at 1366×768. Open the
+     save, press "Magnifying glass", and pick postscript 3's pane.
+   - Right answer: six panes whose characters can be compared, and on the paper, two pale blurs, as
+     README.md says. The glass is the help for a player who can't see a small difference.
+   - What it did: neither the glass nor its panes had a background. The characters were faint navy on
+     black, and lay over the courtyard, the cards and the letter's own writing, which was brighter than
+     they were. The picked pane looked like the others. On the paper, "have" and "getting" were blank
+     gaps. In the light theme the smudges showed, but the glass was still see-through.
+2. **With Chromium's automatic dark mode, much of the letter can't be read.**
+   - Input: turn on automatic dark mode, which darkens every site, and open the save at 390×700. I
+     used DevTools' `Emulation.setAutoDarkModeOverride`. A plain preference for dark does no harm.
+   - Right answer: "every word that isn't smudged can be read", as the ticket's case F says.
+   - What it did: the paper turned dark brown. Short words turned white, but longer ones, such as
+     "courtyard", "slightly" and "kitchen.", stayed navy and all but disappeared. In the same game's
+     letter 1 at 1366×768, most words did, and the forgery read "P.S. … the cat." The cards and the
+     glass were still clear.
+
+The earlier review's bug is still there, and it also hides the way on. With the save changed to
+`"learned":["slant"],"misses":1`, accuse no. 3 on the 390×700 phone. "It was the loops!" starts 21
+pixels below the screen, and takes a swipe to reach. With reduced motion, it's in sight at once.
+
+### For the owner to decide
+
+1. **Large text cuts off the glass's characters on a phone.** With a 24-pixel default font at 390×700,
+   open the glass on Joins in seed 77's letter 3. The row of seven characters is wider than the screen,
+   and the buttons for a and m are about half cut off.
