@@ -4,11 +4,15 @@ import itertools
 import unittest
 
 from chromium import DESKTOP, DRY, PHONE, BrowserTest, commonest, distance
+from screens import SCREENS, open_screen
 
 CREAM, NAVY = (251, 243, 225), (29, 42, 92)
 
 # Chromium darkens a page in one way if the device prefers dark, and in another if it doesn't.
 SCHEMES = ["dark", "light"]
+
+# The whole of any screen fits in this.
+TALL_PHONE = (390, 1300)
 
 
 class DarkMode(BrowserTest):
@@ -27,6 +31,17 @@ class DarkMode(BrowserTest):
                 self.tab.open(DRY, size, scheme=scheme, is_darkened=True, is_still=True)
                 self.expect_navy_on_cream(".cards svg", 6)
                 self.expect_navy_on_cream(".postscript:nth-of-type(5) svg", 6)
+
+    def test_every_screen_looks_as_it_does_without_the_setting(self):
+        for size, name in itertools.product([DESKTOP, TALL_PHONE], SCREENS):
+            open_screen(self.tab, name, size, is_still=True)
+
+            # This grain evens out how the edges of type are smoothed, and still shows a pen's line.
+            plain = self.tab.picture(grain=4)
+            for scheme in SCHEMES:
+                with self.subTest(name, size=size, scheme=scheme):
+                    self.tab.set(scheme=scheme, is_darkened=True, is_still=True)
+                    self.assertLess(distance(plain.pixels, self.tab.picture(grain=4).pixels), 30)
 
 
 unittest.main()
