@@ -76,6 +76,12 @@ cards, the practice sheet and the endings stay dry.
 - The rain stands still for anyone who has asked for reduced motion. In a wide, short window, such as
   1366×768, the courtyard makes way for the light table after an accusation, in any weather.
 
+## The browser's color settings
+
+- With automatic dark mode, the page looks as it does without it. Chromium lets a page opt out only
+  if the device prefers dark. Otherwise site/darkened.css paints the same colors in other ways, and
+  a few hairline borders differ in shade.
+
 ## What the brief left open
 
 - A wrong accusation costs a heart and shows the real forgery. Nothing gave the forger away, so they

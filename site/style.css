@@ -1,4 +1,5 @@
 @import "stet/look";
+@import "./darkened.css";
 
 @palette { color: #e9b45f }
 
@@ -83,18 +84,22 @@ body {
   line-height: 1.35;
 }
 
+/* Anything pale that's written on. Its face is all the color of its --stock, unless it's shaded. */
+.stationery { --face: linear-gradient(var(--stock), var(--stock)) }
+
 .paper {
+  /* The two faint bands are where the sheet was folded in three. */
+  --folds: linear-gradient(
+    transparent 31%, #6b4a140b 33.2%, #fff6 33.4%, transparent 36%,
+    transparent 64%, #6b4a140b 66.5%, #fff6 66.7%, transparent 69%
+  );
+  --face: radial-gradient(farthest-corner, var(--paper) 55%, #f0e1c5);
   position: relative;
   container-type: inline-size;
   border-radius: 3px;
   color: var(--ink);
-  color-scheme: light;
-  /* The two faint bands are where the sheet was folded in three. */
-  background:
-    linear-gradient(transparent 31%, #6b4a140b 33.2%, #fff6 33.4%, transparent 36%),
-    linear-gradient(transparent 64%, #6b4a140b 66.5%, #fff6 66.7%, transparent 69%),
-    radial-gradient(farthest-corner, transparent 55%, #b9893a2b),
-    var(--paper);
+  color-scheme: only light;
+  background: var(--folds), var(--face) var(--paper);
   box-shadow: 0 1.5rem 3rem -1rem #000a;
 }
 

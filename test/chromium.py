@@ -45,7 +45,8 @@ class Browser:
         self.server = http.server.ThreadingHTTPServer(("127.0.0.1", 0), handler)
         self.address = f"http://127.0.0.1:{self.server.server_port}/"
         self.profile = tempfile.TemporaryDirectory(ignore_cleanup_errors=True)
-        flags = ["--headless", "--remote-debugging-pipe", f"--user-data-dir={self.profile.name}"]
+        flags = ["--headless", "--hide-scrollbars", "--remote-debugging-pipe"]
+        flags.append(f"--user-data-dir={self.profile.name}")
         if os.environ.get("STET_NO_BROWSER_SANDBOX") == "1":
             flags.append("--no-sandbox")
         (its_input, our_output), (our_input, its_output) = os.pipe(), os.pipe()

@@ -38,7 +38,7 @@ pub view Ending(game: Game) {
     <Neighbors on.start={}/>
   </section>
   <article class="desk" aria-label="The last letter">
-    <div class="paper">
+    <div class="paper stationery">
       <div class="writing">
         <div class="note" class.confession={game.is_won()}>
           <Passage marks={@farewell.note} name={1}/>

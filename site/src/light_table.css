@@ -1,10 +1,11 @@
 .glass {
+  --face: radial-gradient(farthest-corner, #fffef9 45%, #f3e8cd);
   position: relative;
   z-index: 2;
   pointer-events: none;
   padding-bottom: 0.5rem;
   border-radius: 0.6rem;
-  background: radial-gradient(farthest-corner, #fffef9 45%, #f3e8cd);
+  background: var(--face);
   box-shadow: 0 0 2.2rem #f2c5722e;
   color: var(--pencil);
 }

@@ -17,7 +17,7 @@ pub view LightTable(source: Letter, place: Place, habit: Habit, stack: Stack) {
   live questioned = stack.questioned.map(clipping => Specimen(source, clipping, habit))
   live frame = Frame.around(@genuine + @questioned, 116, 120)
 
-  <div class="glass" class.innocent={place != source.forged}>
+  <div class="glass stationery" class.innocent={place != source.forged}>
     <svg
       id="piles"
       viewBox="0 0 {width} 170"

@@ -9,9 +9,12 @@
   max-height: none;
   margin: auto;
   padding: 0.9rem 1.25rem 1.1rem;
-  border: 3px solid var(--brass);
+  /* The rim is the background showing through, since a browser that darkens sites dims a border. */
+  border: 3px solid transparent;
   border-radius: 1.4rem;
-  background: radial-gradient(farthest-corner at 50% 0, #3a2d50, var(--panel) 70%);
+  background:
+    radial-gradient(farthest-corner at 50% 0, #3a2d50, var(--panel) 70%) padding-box,
+    var(--brass);
   box-shadow: 0 0 0 1px #5d431c, inset 0 0 0 1px #f7dfa655, 0 1.5rem 4rem #000c;
   color: var(--moonlight);
 }
@@ -45,22 +48,23 @@ h2 :global(svg) { color: var(--lamp) }
 }
 
 .habits button {
+  --stock: var(--muted);
   position: relative;
   flex: auto;
   width: auto;
   padding: 0.45rem 0.2rem;
   border-radius: 0.3rem;
-  background: var(--muted);
+  background: var(--stock);
   font-size: min(1rem, 3.9vw);
   line-height: 1.25;
   text-align: center;
 }
 
-.habits button:hover { background: var(--edge) }
+.habits button:hover { --stock: var(--edge) }
 .habits .copied { color: var(--haze) }
 
 .habits button[aria-pressed="true"] {
-  background: #fff7dc;
+  --stock: #fff7dc;
   box-shadow: 0 0 0 2px var(--lamp);
   color: #43392a;
 }
@@ -113,6 +117,7 @@ fieldset {
 }
 
 .pane {
+  --face: radial-gradient(farthest-corner, #fffaee 45%, #ecd9b0);
   position: relative;
   display: grid;
   grid-template: auto 1fr / minmax(0, 1fr);
@@ -120,7 +125,7 @@ fieldset {
   gap: 0;
   margin: 0;
   border-radius: 0.7rem;
-  background: radial-gradient(farthest-corner, #fffaee 45%, #ecd9b0);
+  background: var(--face);
   color: var(--pencil);
   font-size: 1rem;
   font-weight: 400;
@@ -159,7 +164,7 @@ input {
 .pane:has(input:hover) { box-shadow: 0 0 0 2px var(--brass) }
 
 .pane:has(input:checked) {
-  background: radial-gradient(farthest-corner, #fff3cd 45%, #f2d28a);
+  --face: radial-gradient(farthest-corner, #fff3cd 45%, #f2d28a);
   box-shadow: 0 0 0 3px var(--rose);
 }
 
@@ -196,11 +201,12 @@ footer button {
 }
 
 .trace:enabled {
-  background: #f3f0e8;
+  --stock: #f3f0e8;
+  background: var(--stock);
   color: #8f3d00;
 }
 
-.trace:enabled:hover { background: white }
+.trace:enabled:hover { --stock: white }
 
 /* When it's disabled it gives a reason, which has to be easy to read. */
 .trace:disabled {

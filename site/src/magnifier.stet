@@ -26,7 +26,7 @@ pub view Magnifier(game: Game, letter: Letter) {
 // These aren't tabs, since pressing the one that the glass opened on has to pick its card too.
 view HabitButton(habit: Habit, is_copied: Bool) {
   <button
-    class="plain"
+    class="plain stationery"
     class.copied={is_copied}
     aria-label={if is_copied { "{habit.title}, copied" } else { habit.title }}
     aria-pressed={play.habit == habit}
@@ -49,7 +49,7 @@ view Comparison(game: Game, letter: Letter) {
   </div>
   <form on.submit={play.accuse()}>
     <fieldset aria-label="Panes">
-      <div class="pane of-note">
+      <div class="pane stationery of-note">
         <span class="caption">"Silas’s note"</span>
         <Enlargement
           source={letter}
@@ -86,6 +86,7 @@ view TracingPaper(game: Game) {
   <button
     type="button"
     class="trace"
+    class.stationery={@hindrance is none}
     disabled={@hindrance is not none}
     on.click={
       play.trace_habit()
@@ -100,7 +101,7 @@ view TracingPaper(game: Game) {
 }
 
 view Postscript(letter: Letter, place: Place, character: u8, is_traced: Bool) {
-  <label class="pane">
+  <label class="pane stationery">
     <input
       type="radio"
       name="pane"

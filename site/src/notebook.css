@@ -6,27 +6,28 @@
 
 .cards button {
   --faded: 0.42;
+  --stock: #e9dfca;
   position: relative;
   display: grid;
   justify-items: center;
   gap: 0;
   padding: 0.55rem 0 0.35rem;
   border-radius: 0.3rem;
-  background: #e9dfca;
+  background: var(--stock);
   color: var(--ink);
   font-size: 0.82rem;
   transition: translate 150ms, background-color 150ms, box-shadow 150ms;
 }
 
-.cards button:hover { background: var(--paper) }
+.cards button:hover { --stock: var(--paper) }
 
 .cards button[aria-pressed="true"] {
-  background: #fff7dc;
+  --stock: #fff7dc;
   box-shadow: 0 0 0 3px var(--lamp), 0 0 1.4rem #f2c57288;
   translate: 0 -2px;
 }
 
-.cards button.copied { background: #aaa6b6 }
+.cards button.copied { --stock: #aaa6b6 }
 
 .title {
   color: #43392a;

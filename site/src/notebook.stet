@@ -68,7 +68,7 @@ view Card(habit: Habit, writer: Hand, is_copied: Bool) {
   live sample = sample_word(habit).bytes.map(letter => Mark { letter, form: writer.usual })
 
   <button
-    class="plain"
+    class="plain stationery"
     class.copied={is_copied}
     aria-label={if is_copied { "{habit.title}, copied" } else { habit.title }}
     aria-pressed={play.studied == habit}

@@ -19,7 +19,8 @@ svg {
   content: "";
   position: absolute;
   inset: 0.25rem 0.2rem 0.4rem;
-  background: #ffffff9c;
+  /* Unlike a background, this stays white in a browser that darkens every site. */
+  border-image: linear-gradient(#ffffff9c, #ffffff9c) 0 fill;
   box-shadow: 0 1px 3px #6b4a1455;
   rotate: -0.8deg;
   animation: lay 300ms ease-out;

@@ -30,7 +30,7 @@ pub view Practice(game: Game, habit: Habit) {
     </button>
   </section>
   <article class="desk" aria-label="The practice sheet">
-    <div class="paper">
+    <div class="paper stationery">
       <div class="writing">
         <figure class="model">
           <figcaption>"Silas’s {habit.name}, from a scrap in the gutter"</figcaption>

@@ -8,7 +8,7 @@ import ./wording { postscript_count }
 
 pub view Sheet(letter: Letter, accused: Place?) {
   <form class="desk" on.submit={play.accuse()}>
-    <article class="paper" aria-label="The letter">
+    <article class="paper stationery" aria-label="The letter">
       <div class="writing" class.judged={accused is not none} style.--fit={fit(letter.writer)}>
         <div class="note">
           <Passage marks={letter.note} name={note_passage} spotlight={spotlight_for(note_passage)}/>
