@@ -125,10 +125,11 @@ class Tab:
     def call(self, method, **params):
         return self.browser.call(method, self.session, **params)
 
-    def set(self, scheme="light", is_darkened=False, is_still=False):
+    def set(self, scheme="light", is_darkened=False, is_forced=False, is_still=False):
         """Changes all of the browser's settings. `scheme` is the one that the device prefers."""
         features = {
             "prefers-color-scheme": scheme,
+            "forced-colors": "active" if is_forced else "none",
             "prefers-reduced-motion": "reduce" if is_still else "no-preference",
         }
         features = [{"name": name, "value": value} for name, value in features.items()]

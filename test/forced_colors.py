@@ -1,0 +1,100 @@
+#!/usr/bin/env python3
+"""With forced colors, as in Windows' contrast themes, all of the evidence can still be seen."""
+import unittest
+
+from chromium import RAINY, BrowserTest, commonest, distance
+from screens import GLASS, pane, postscript
+
+THEMES = ["dark", "light"]
+
+
+def luminance(color):
+    red, green, blue = (((level / 255 + 0.055) / 1.055) ** 2.4 for level in color)
+    return 0.2126 * red + 0.7152 * green + 0.0722 * blue
+
+
+def contrast(colors):
+    """WCAG's ratio between the background and what stands out most from it."""
+    ground = luminance(commonest(colors)) + 0.05
+    marks = [luminance(color) + 0.05 for color in set(colors)]
+    return max(max(marks) / ground, ground / min(marks))
+
+
+def share_changed(before, after, box):
+    pairs = list(zip(before.colors(box), after.colors(box)))
+    return sum(distance(*pair) > 20 for pair in pairs) / len(pairs)
+
+
+class ForcedColors(BrowserTest):
+    def expect_clear(self, target):
+        picture, boxes = self.tab.picture(), self.tab.boxes(target)
+        self.assertTrue(boxes)
+        self.assertGreaterEqual(min(contrast(picture.colors(box)) for box in boxes), 3)
+
+    def expect_blurs(self):
+        picture, boxes = self.tab.picture(), self.tab.boxes(".smudged")
+        self.assertEqual(len(boxes), 2)
+        for box in boxes:
+            colors, width = picture.colors(box), box.right - box.left
+            self.assertGreater(contrast(colors), 1.3)
+
+            # A stroke would have a sharp edge.
+            steps = [distance(colors[i - 1], colors[i]) for i in range(len(colors)) if i % width]
+            self.assertLess(max(steps), 20)
+
+    def expect_marked_alone(self, controls, index, control):
+        """Pressing the control changes much of its own box, and next to none of any other."""
+        before, boxes = self.tab.picture(), self.tab.boxes(controls)
+        self.tab.press(control)
+        after = self.tab.picture()
+        shares = [share_changed(before, after, box) for box in boxes]
+        self.assertGreater(shares.pop(index), 0.2)
+        self.assertLess(max(shares), 0.02)
+
+    def expect_opaque_dialog(self):
+        (box,) = self.tab.boxes("dialog")
+        inside = box._make([box.left + 12, box.top + 12, box.right - 12, box.bottom - 12])
+        before = self.tab.picture()
+        self.tab.each("main, dialog", "it.style.visibility = it.open ? 'visible' : 'hidden'")
+        self.assertTrue(before.colors(inside) == self.tab.picture().colors(inside))
+        self.tab.each("main, dialog", "it.style.visibility = ''")
+
+    def expect_colors(self, target, wanted):
+        """Each of these colors is somewhere in each match."""
+        picture = self.tab.picture()
+        for box in self.tab.boxes(target):
+            colors = set(picture.colors(box))
+            for color in wanted:
+                self.assertLess(min(distance(color, other) for other in colors), 60)
+
+    def test_the_letter_has_two_blurs_and_shows_its_mark(self):
+        for theme in THEMES:
+            with self.subTest(theme):
+                self.tab.open(RAINY, scheme=theme, is_forced=True, is_still=True)
+                self.expect_blurs()
+                self.expect_clear(".paper svg:not(.smudged)")
+                self.expect_marked_alone(".postscript", 1, postscript(2))
+
+    def test_the_glass_and_the_light_table_can_be_used(self):
+        navy, orange, blue, red = (29, 42, 92), (232, 105, 11), (43, 74, 166), (189, 31, 51)
+        for theme in THEMES:
+            with self.subTest(theme):
+                self.tab.open(RAINY, scheme=theme, is_forced=True, is_still=True)
+                self.tab.press(GLASS)
+                self.tab.press(".trace")
+                self.expect_marked_alone("dialog .pane", 3, f"{pane(3)} input")
+                self.expect_opaque_dialog()
+                self.expect_clear(".use")
+                self.expect_colors(f"{pane(3)} .use", [navy, orange])
+
+                self.tab.press("dialog .accuse")
+                self.tab.press("[role=tab]:nth-child(2)")
+                self.assertEqual(
+                    self.tab.each("#piles text", "it.textContent"), ["Silas × 11", "No. 3 × 2", "stacked"]
+                )
+                self.expect_clear(".apart")
+                self.expect_colors(".genuine .apart", [blue])
+                self.expect_colors(".questioned .apart", [red])
+
+
+unittest.main()
