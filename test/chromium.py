@@ -21,7 +21,10 @@ DRY = {**RAINY, "misses": 0}
 
 DESKTOP, PHONE = (1366, 768), (390, 700)
 
-Box = collections.namedtuple("Box", "left top right bottom")
+
+class Box(collections.namedtuple("Box", "left top right bottom")):
+    def inset(self, by):
+        return Box(self.left + by, self.top + by, self.right - by, self.bottom - by)
 
 
 class QuietHandler(http.server.SimpleHTTPRequestHandler):
@@ -190,13 +193,14 @@ class Picture:
     def __init__(self, width, pixels):
         self.width, self.pixels = width, pixels
 
+    def crop(self, box):
+        rows = (self.width * y for y in range(box.top, box.bottom))
+        return b"".join(self.pixels[4 * (row + box.left) : 4 * (row + box.right)] for row in rows)
+
     def colors(self, box):
         """The red, green and blue of each pixel in the box, row by row."""
-        found = []
-        for y in range(box.top, box.bottom):
-            row = self.pixels[4 * (y * self.width + box.left) : 4 * (y * self.width + box.right)]
-            found += zip(row[0::4], row[1::4], row[2::4])
-        return found
+        pixels = self.crop(box)
+        return list(zip(pixels[0::4], pixels[1::4], pixels[2::4]))
 
 
 def distance(one, other):

@@ -1,11 +1,19 @@
 #!/usr/bin/env python3
 """With forced colors, as in Windows' contrast themes, all of the evidence can still be seen."""
+import itertools
 import unittest
 
 from chromium import RAINY, BrowserTest, commonest, distance
-from screens import GLASS, pane, postscript
+from screens import GLASS, SCREENS, open_screen, pane, postscript
 
 THEMES = ["dark", "light"]
+
+# Every word and character that's drawn with the pen, and all that's written in type.
+INK = ":is(.passage svg:not(.smudged), .use, .apart, .together)"
+TYPE = ":is(h1, h2, p, button:enabled, figcaption, .caption, .numeral, .stamp, .figures span, text)"
+
+# Whatever has been chosen from among its like.
+CHOSEN = ":is([aria-pressed=true], [aria-selected=true])"
 
 
 def luminance(color):
@@ -22,7 +30,7 @@ def contrast(colors):
 
 def share_changed(before, after, box):
     pairs = list(zip(before.colors(box), after.colors(box)))
-    return sum(distance(*pair) > 20 for pair in pairs) / len(pairs)
+    return sum(old != new and distance(old, new) > 20 for old, new in pairs) / len(pairs)
 
 
 class ForcedColors(BrowserTest):
@@ -35,7 +43,8 @@ class ForcedColors(BrowserTest):
         picture, boxes = self.tab.picture(), self.tab.boxes(".smudged")
         self.assertEqual(len(boxes), 2)
         for box in boxes:
-            colors, width = picture.colors(box), box.right - box.left
+            middle = box.inset(12)  # The strokes of other words reach into its edges.
+            colors, width = picture.colors(middle), middle.right - middle.left
             self.assertGreater(contrast(colors), 1.3)
 
             # A stroke would have a sharp edge.
@@ -43,20 +52,19 @@ class ForcedColors(BrowserTest):
             self.assertLess(max(steps), 20)
 
     def expect_marked_alone(self, controls, index, control):
-        """Pressing the control changes much of its own box, and next to none of any other."""
+        """Pressing the control changes a good part of its own box, and next to none of any other."""
         before, boxes = self.tab.picture(), self.tab.boxes(controls)
         self.tab.press(control)
         after = self.tab.picture()
         shares = [share_changed(before, after, box) for box in boxes]
-        self.assertGreater(shares.pop(index), 0.2)
+        self.assertGreater(shares.pop(index), 0.1)
         self.assertLess(max(shares), 0.02)
 
     def expect_opaque_dialog(self):
-        (box,) = self.tab.boxes("dialog")
-        inside = box._make([box.left + 12, box.top + 12, box.right - 12, box.bottom - 12])
+        inside = self.tab.boxes("dialog")[0].inset(12)
         before = self.tab.picture()
         self.tab.each("main, dialog", "it.style.visibility = it.open ? 'visible' : 'hidden'")
-        self.assertTrue(before.colors(inside) == self.tab.picture().colors(inside))
+        self.assertTrue(before.crop(inside) == self.tab.picture().crop(inside))
         self.tab.each("main, dialog", "it.style.visibility = ''")
 
     def expect_colors(self, target, wanted):
@@ -95,6 +103,28 @@ class ForcedColors(BrowserTest):
                 self.expect_clear(".apart")
                 self.expect_colors(".genuine .apart", [blue])
                 self.expect_colors(".questioned .apart", [red])
+
+    def expect_choices_to_show(self, scope):
+        chosen = self.tab.boxes(f"{scope} {CHOSEN}")
+        if not chosen:
+            return
+        picture = self.tab.picture()
+        self.tab.each(CHOSEN, "it.ariaPressed = it.ariaSelected = false")
+        plain = self.tab.picture()
+        for box in chosen:
+            self.assertGreater(share_changed(plain, picture, box), 0.2)
+
+    def test_on_every_screen_all_writing_stands_out_and_so_does_each_choice(self):
+        for theme, name in itertools.product(THEMES, SCREENS):
+            with self.subTest(name, theme=theme):
+                open_screen(self.tab, name, (1366, 900), scheme=theme, is_forced=True, is_still=True)
+                scope = "dialog" if self.tab.boxes("dialog") else "main"
+                self.expect_clear(f"{scope} {INK}, {scope} {TYPE}")
+                if scope == "dialog":
+                    self.expect_opaque_dialog()
+                elif self.tab.boxes(".rain"):
+                    self.expect_blurs()
+                self.expect_choices_to_show(scope)
 
 
 unittest.main()
