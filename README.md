@@ -81,6 +81,9 @@ cards, the practice sheet and the endings stay dry.
 - With automatic dark mode, the page looks as it does without it. Chromium lets a page opt out only
   if the device prefers dark. Otherwise site/darkened.css paints the same colors in other ways, and
   a few hairline borders differ in shade.
+- With forced colors, as in Windows' contrast themes, whatever has ink on it keeps its own colors: the
+  paper, the cards, the panes and the light table. The rest follows the theme, and the glass hides
+  what's behind it. Faded ink is darker than usual, and the marked line, pane or card has a ring.
 
 ## What the brief left open
 

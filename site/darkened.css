@@ -10,7 +10,7 @@
 
 body { color-scheme: only light }
 
-@media (forced-colors: none) {
+@media (prefers-color-scheme: light) {
   body { --scheme: light-dark(white, black) }
 }
 

@@ -119,6 +119,21 @@ body {
   padding-right: 3em;
 }
 
+/* A contrast theme would recolor stationery and not its ink, so both keep their own colors. */
+@media (forced-colors: active) {
+  .stationery { forced-color-adjust: none }
+
+  /* Its rings lie on the theme's background, so they take the theme's colors. */
+  .stationery:is([aria-pressed="true"], :has(> :checked)) {
+    box-shadow: 0 0 0 4px Highlight !important;
+  }
+
+  main .stationery:is(:focus-visible, :has(> :focus-visible)) {
+    outline: 2px solid CanvasText;
+    outline-offset: 5px;
+  }
+}
+
 @media (prefers-reduced-motion: reduce) {
   *, *::before, *::after {
     animation: none !important;

@@ -173,6 +173,10 @@ class Tab:
 
     def picture(self, grain=1):
         """What the window shows, averaged over squares that are `grain` pixels wide."""
+        # A dialog's backdrop fades in even with reduced motion.
+        self.run("""Promise.all(
+            document.getAnimations().filter(it => it.effect.pseudoElement).map(it => it.finished)
+        ).then(() => {})""")
         self.draw()
         png = self.call("Page.captureScreenshot", optimizeForSpeed=True)["data"]
         width, pixels = self.run(f"""(async () => {{

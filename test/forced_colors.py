@@ -34,13 +34,13 @@ def share_changed(before, after, box):
 
 
 class ForcedColors(BrowserTest):
-    def expect_clear(self, target):
-        picture, boxes = self.tab.picture(), self.tab.boxes(target)
+    def expect_clear(self, picture, target):
+        boxes = self.tab.boxes(target)
         self.assertTrue(boxes)
         self.assertGreaterEqual(min(contrast(picture.colors(box)) for box in boxes), 3)
 
-    def expect_blurs(self):
-        picture, boxes = self.tab.picture(), self.tab.boxes(".smudged")
+    def expect_blurs(self, picture):
+        boxes = self.tab.boxes(".smudged")
         self.assertEqual(len(boxes), 2)
         for box in boxes:
             middle = box.inset(12)  # The strokes of other words reach into its edges.
@@ -60,28 +60,43 @@ class ForcedColors(BrowserTest):
         self.assertGreater(shares.pop(index), 0.1)
         self.assertLess(max(shares), 0.02)
 
-    def expect_opaque_dialog(self):
+    def expect_opaque_dialog(self, picture):
         inside = self.tab.boxes("dialog")[0].inset(12)
-        before = self.tab.picture()
         self.tab.each("main, dialog", "it.style.visibility = it.open ? 'visible' : 'hidden'")
-        self.assertTrue(before.crop(inside) == self.tab.picture().crop(inside))
+        self.assertTrue(picture.crop(inside) == self.tab.picture().crop(inside))
         self.tab.each("main, dialog", "it.style.visibility = ''")
 
-    def expect_colors(self, target, wanted):
+    def expect_colors(self, picture, target, wanted):
         """Each of these colors is somewhere in each match."""
-        picture = self.tab.picture()
         for box in self.tab.boxes(target):
             colors = set(picture.colors(box))
             for color in wanted:
                 self.assertLess(min(distance(color, other) for other in colors), 60)
 
+    def expect_choices_to_show(self, picture, scope):
+        chosen = self.tab.boxes(f"{scope} {CHOSEN}")
+        if not chosen:
+            return
+        self.tab.each(CHOSEN, "it.ariaPressed = it.ariaSelected = false")
+        plain = self.tab.picture()
+        for box in chosen:
+            self.assertGreater(share_changed(plain, picture, box), 0.2)
+
     def test_the_letter_has_two_blurs_and_shows_its_mark(self):
         for theme in THEMES:
             with self.subTest(theme):
                 self.tab.open(RAINY, scheme=theme, is_forced=True, is_still=True)
-                self.expect_blurs()
-                self.expect_clear(".paper svg:not(.smudged)")
+                picture = self.tab.picture()
+                self.expect_blurs(picture)
+                self.expect_clear(picture, ".paper svg:not(.smudged)")
                 self.expect_marked_alone(".postscript", 1, postscript(2))
+
+    def test_the_letter_can_be_read_with_automatic_dark_mode_as_well(self):
+        for theme in THEMES:
+            with self.subTest(theme):
+                self.tab.open(RAINY, scheme=theme, is_forced=True, is_darkened=True, is_still=True)
+                picture = self.tab.picture()
+                self.expect_clear(picture, f"{INK}, {TYPE}")
 
     def test_the_glass_and_the_light_table_can_be_used(self):
         navy, orange, blue, red = (29, 42, 92), (232, 105, 11), (43, 74, 166), (189, 31, 51)
@@ -91,40 +106,33 @@ class ForcedColors(BrowserTest):
                 self.tab.press(GLASS)
                 self.tab.press(".trace")
                 self.expect_marked_alone("dialog .pane", 3, f"{pane(3)} input")
-                self.expect_opaque_dialog()
-                self.expect_clear(".use")
-                self.expect_colors(f"{pane(3)} .use", [navy, orange])
+                picture = self.tab.picture()
+                self.expect_opaque_dialog(picture)
+                self.expect_clear(picture, ".use")
+                self.expect_colors(picture, f"{pane(3)} .use", [navy, orange])
 
                 self.tab.press("dialog .accuse")
                 self.tab.press("[role=tab]:nth-child(2)")
                 self.assertEqual(
                     self.tab.each("#piles text", "it.textContent"), ["Silas × 11", "No. 3 × 2", "stacked"]
                 )
-                self.expect_clear(".apart")
-                self.expect_colors(".genuine .apart", [blue])
-                self.expect_colors(".questioned .apart", [red])
-
-    def expect_choices_to_show(self, scope):
-        chosen = self.tab.boxes(f"{scope} {CHOSEN}")
-        if not chosen:
-            return
-        picture = self.tab.picture()
-        self.tab.each(CHOSEN, "it.ariaPressed = it.ariaSelected = false")
-        plain = self.tab.picture()
-        for box in chosen:
-            self.assertGreater(share_changed(plain, picture, box), 0.2)
+                picture = self.tab.picture()
+                self.expect_clear(picture, ".apart")
+                self.expect_colors(picture, ".genuine .apart", [blue])
+                self.expect_colors(picture, ".questioned .apart", [red])
 
     def test_on_every_screen_all_writing_stands_out_and_so_does_each_choice(self):
         for theme, name in itertools.product(THEMES, SCREENS):
             with self.subTest(name, theme=theme):
                 open_screen(self.tab, name, (1366, 900), scheme=theme, is_forced=True, is_still=True)
+                picture = self.tab.picture()
                 scope = "dialog" if self.tab.boxes("dialog") else "main"
-                self.expect_clear(f"{scope} {INK}, {scope} {TYPE}")
+                self.expect_clear(picture, f"{scope} {INK}, {scope} {TYPE}")
                 if scope == "dialog":
-                    self.expect_opaque_dialog()
+                    self.expect_opaque_dialog(picture)
                 elif self.tab.boxes(".rain"):
-                    self.expect_blurs()
-                self.expect_choices_to_show(scope)
+                    self.expect_blurs(picture)
+                self.expect_choices_to_show(picture, scope)
 
 
 unittest.main()

@@ -62,6 +62,10 @@ input:disabled { cursor: default }
 .postscript:has(:enabled:checked) { background: #edb94352 }
 .postscript:has(:focus-visible) { outline: 2px solid var(--pencil) }
 
+@media (forced-colors: active) {
+  .postscript:has(:enabled:checked) { box-shadow: inset 0 0 0 2px var(--red-ink) }
+}
+
 :checked + .numeral {
   border-color: transparent;
   background: var(--red-ink);
