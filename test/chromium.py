@@ -26,6 +26,9 @@ class Box(collections.namedtuple("Box", "left top right bottom")):
     def inset(self, by):
         return Box(self.left + by, self.top + by, self.right - by, self.bottom - by)
 
+    def middle(self):
+        return (self.left + self.right) / 2, (self.top + self.bottom) / 2
+
 
 class QuietHandler(http.server.SimpleHTTPRequestHandler):
     def log_message(self, *_):
@@ -170,6 +173,16 @@ class Tab:
         """Presses a control as a key would, with no pointer to hover over it."""
         assert len(self.each(target, "it.click()")) == 1, f"there isn't just one {target}"
         self.draw()
+
+    def tap(self, x, y, at=None):
+        """Taps with a fingertip, which is wide enough for the browser to move it onto a button.
+
+        `at` is the time that the page is told, so a slow machine doesn't stretch a double tap.
+        """
+        at = at or time.time()
+        finger = {"x": x, "y": y, "radiusX": 15, "radiusY": 15}
+        self.call("Input.dispatchTouchEvent", type="touchStart", touchPoints=[finger], timestamp=at)
+        self.call("Input.dispatchTouchEvent", type="touchEnd", touchPoints=[], timestamp=at)
 
     def picture(self, grain=1):
         """What the window shows, averaged over squares that are `grain` pixels wide."""

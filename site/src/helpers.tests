@@ -17,6 +17,10 @@ pub fn open_game(game: Game) -> BrowserTab {
   tab
 }
 
+pub fn saved_game(tab: BrowserTab) -> Game {
+  json.try_decode<Game>(tab.stored(:local, "game") else "") else panic("no game is saved")
+}
+
 // The paths that these marks should be drawn as.
 pub fn paths_of(marks: [Mark]) -> List<Text> {
   words = script.paragraphs(marks).flat_map(words => copy words)

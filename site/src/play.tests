@@ -1,15 +1,11 @@
 import json
 import test_tabs { BrowserTab, css, open_tab }
-import ./helpers { after_lessons, after_miss, hearts, letter_of, open_game, postscript, switch_to }
+import ./helpers { after_lessons, after_miss, hearts, letter_of, open_game, postscript, saved_game, switch_to }
 
 with test_tabs
 
 // The first letter of this game has its forgery at no. 2.
 const opening = Game(11, :pruitt)
-
-fn saved_game(tab: BrowserTab) -> Game {
-  json.try_decode<Game>(tab.stored(:local, "game") else "") else panic("no game is saved")
-}
 
 // A tab that's frozen, or in the back/forward cache, doesn't hear of another tab's moves.
 fn play_elsewhere(tab: BrowserTab, game: Game) {
