@@ -1,8 +1,8 @@
-import test_tabs { BrowserTab, css, open_blank_tab, wait }
+import test_tabs { BoundingBox, BrowserTab, css, open_blank_tab, wait }
 import ./game { Game }
 import ./habit { Habit }
 import ./helpers {
-  after_lessons, after_miss, open_game, pane_of, postscript, saved_game, stocking_game,
+  after_lessons, after_miss, open_game, pane_of, postscript, saved_game, stocking_game, switch_to,
 }
 
 with test_tabs
@@ -85,4 +85,105 @@ test "a second click that's far from the first does start one" {
   tab.click("Play against Madame Vesper")
   game = saved_game(tab)
   expect game.seed != 77 and game == Game(game.seed, :vesper)
+}
+
+// A control that brings something up, and the game and the clicks that lead to it.
+data Opener { game: Game, way: List<Text>, control: Text }
+
+fn every_opener() -> List<Opener> {
+  var caught = copy third_letter, fooled = after_miss(stocking_game)
+  caught.accuse(2)
+  fooled.accuse((helpers.letter_of(fooled).forged + 1) % 5)
+  var practicing = copy caught, last = after_lessons(stocking_game, Habit.all[..5])
+  practicing.teach(:slant)
+  last.accuse(helpers.letter_of(last).forged)
+  var beaten = copy third_letter, winning = copy last
+  beaten.accuse(0)
+  winning.teach(:dots)
+  won = after_lessons(stocking_game, Habit.all)
+  (line, glass) = (postscript(2), Text("Magnifying glass"))
+  [
+    Opener { game: third_letter, way: [line], control: glass },
+    Opener { game: third_letter, way: [line, glass], control: "Close" },
+    Opener { game: third_letter, way: [line], control: "Accuse no. 3" },
+    Opener { game: third_letter, way: [line, glass], control: css("dialog .accuse") },
+    Opener { game: caught, way: [], control: "“It was the slant!”" },
+    Opener { game: last, way: [], control: "“It was the dots!”" },
+    Opener { game: fooled, way: [], control: "Next letter" },
+    Opener { game: practicing, way: [], control: "Next letter" },
+    Opener { game: beaten, way: [], control: "See how it ends" },
+    Opener { game: winning, way: [], control: "See how it ends" },
+    Opener { game: won, way: [], control: "New game" },
+    Opener { game: won, way: ["New game"], control: "Cancel" },
+  ]
+}
+
+fn Opener.reach(self, tab: BrowserTab) {
+  switch_to(tab, @game)
+  for control in @way { tab.click(control) }
+  wait(2s)
+  tab.hover(@control)
+}
+
+// The buttons that would make a move.
+fn moves(tab: BrowserTab) -> List<BoundingBox> {
+  scope = if tab.count(css("dialog")) > 0 { "dialog" } else { "main" }
+  buttons = css("{scope} :is(.primary, .trace:enabled, .neighbors button)")
+  if tab.count(buttons) == 0 { [] } else { tab.bounding_boxes(buttons) }
+}
+
+// Clicks three times in one spot, and expects a move from the third click but not the second.
+fn expect_a_pause(tab: BrowserTab) {
+  click_again(tab, 0s)
+  (game, screen) = (saved_game(tab), tab.screen())
+  click_again(tab, 700ms)
+  expect saved_game(tab) == game and tab.screen() == screen
+  click_again(tab, 400ms)
+  expect saved_game(tab) != game
+}
+
+test "wherever a click brings up a button that makes a move, that spot is dead for a second" {
+  set_time_limit(300s)
+  (width, height, overlaps) = each((390, 700, 4), (1366, 730, 2))
+  tab = open_in(third_letter, width, height)
+  tab.set_reduced_motion(true)
+  var tried = 0
+  for opener in every_opener() {
+    opener.reach(tab)
+    box = tab.bounding_box(opener.control)
+    click_again(tab, 0s)
+    for button in moves(tab) {
+      (left, right) = (max(box.x, button.x), min(box.x + box.width, button.x + button.width))
+      (top, bottom) = (max(box.y, button.y), min(box.y + box.height, button.y + button.height))
+      if right - left < 4 or bottom - top < 4 { continue }
+      opener.reach(tab)
+      tab.point_at(opener.control, (left + right) / 2 - box.x, (top + bottom) / 2 - box.y)
+      expect_a_pause(tab)
+      tried += 1
+    }
+  }
+
+  expect tried >= overlaps
+}
+
+test "so is a spot outside a dialog, where a click closes it" {
+  set_time_limit(60s)
+  tab = open_in(third_letter, 1366, 730)
+  tab.set_reduced_motion(true)
+  tab.click(postscript(2))
+  button = tab.bounding_box("Accuse no. 3")
+  tab.click(each("Magnifying glass", "New game"))
+  wait(2s)
+  dialog = tab.bounding_box(css("dialog"))
+  tab.point_at(css("dialog"), button.x + button.width - 9 - dialog.x, button.y + 9 - dialog.y)
+  expect_a_pause(tab)
+}
+
+test "so is a spot on a line, where marking it brings up the Accuse bar" {
+  set_time_limit(60s)
+  tab = open_in(third_letter, 390, 700)
+  tab.set_reduced_motion(true)
+  tab.scroll_by(css("h1"), 0, 400)
+  tab.point_at(css("main"), 300, 400 + 660)
+  expect_a_pause(tab)
 }

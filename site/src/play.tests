@@ -1,6 +1,8 @@
 import json
 import test_tabs { BrowserTab, css, open_tab }
-import ./helpers { after_lessons, after_miss, hearts, letter_of, open_game, postscript, saved_game, switch_to }
+import ./helpers {
+  after_lessons, after_miss, hearts, letter_of, open_game, postscript, saved_game, switch_to,
+}
 
 with test_tabs
 
