@@ -76,6 +76,16 @@ cards, the practice sheet and the endings stay dry.
 - The rain stands still for anyone who has asked for reduced motion. In a wide, short window, such as
   1366×768, the courtyard makes way for the light table after an accusation, in any weather.
 
+## Double clicks
+
+For one second after a click or tap brings up a new screen, the verdict or a dialog, another within
+10 pixels of it makes no move. A move is an accusation, a tracing, naming a habit, going on or starting
+a game. A click elsewhere, a later click and the keyboard work as usual, and so does whatever isn't a
+move.
+
+Closing a dialog counts as bringing up the screen behind it. So does the first mark on the paper,
+which brings up the Accuse bar, since on a phone that comes up under the finger.
+
 ## The browser's color settings
 
 - With automatic dark mode, the page looks as it does without it. Chromium lets a page opt out only
@@ -219,7 +229,7 @@ It's all in site/src, with each file's tests and styles beside it.
 |-|-|
 | The rules | habit, hand, rivals, wording, rain, letter, game, lens, evidence, drill, farewell |
 | From marks to curves | alphabet, pen, curve, script, pile |
-| The state | play |
+| The state | play, double_click |
 | The views | app, courtyard, score, notebook, sheet, ink, magnifier, pane, verdict, light_table, gauge, report, practice, ending, new_game |
 
 The page uses Stet's look, tabs, dialog and icons. It leaves extra/zoomable, because the handwriting

@@ -3,8 +3,8 @@
 import time
 import unittest
 
-from chromium import DRY, BrowserTest
-from screens import HABITS
+from chromium import DRY, PHONE, RAINY, BrowserTest
+from screens import HABITS, postscript
 
 
 class Phone(BrowserTest):
@@ -24,6 +24,20 @@ class Phone(BrowserTest):
         self.double_tap(*self.tab.boxes(".primary")[0].middle())
         self.assertEqual(self.headline(), "Madame Vesper confesses.")
         self.assertEqual(self.tab.run("JSON.parse(localStorage.game).seed"), 77)
+
+    def test_a_slow_double_tap_on_accuse_names_no_habit_even_on_a_pinched_page(self):
+        # The larger page pans by 17 pixels between the taps.
+        for scale in 1, 1.2:
+            with self.subTest(scale=scale):
+                self.tab.open(RAINY, PHONE)
+                self.tab.press(postscript(3))
+                self.tab.reveal(postscript(3))
+                self.tab.call("Emulation.setPageScaleFactor", pageScaleFactor=scale)
+                self.tab.reveal(".primary")
+                x, y = self.tab.boxes(".primary")[0].middle()
+                left, top = self.tab.run("[visualViewport.offsetLeft, visualViewport.offsetTop]")
+                self.double_tap(x - left, y - top)
+                self.assertEqual(self.headline(), "Caught! No. 3 is Madame Vesper’s.")
 
 
 unittest.main()

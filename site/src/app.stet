@@ -1,4 +1,5 @@
 import ./courtyard { Courtyard }
+import ./double_click
 import ./ending { Ending }
 import ./magnifier { Magnifier }
 import ./notebook { Notebook }
@@ -8,8 +9,16 @@ import ./score { Score }
 import ./sheet { Sheet }
 import ./verdict { Verdict }
 
+// No move is made without asking whether it's the second half of a double click.
+claim before play.make_move(_) { double_click.is_stray returned false }
+
 view Page() {
-  <main class="dark" class.judged={play.accused is not none}>
+  <main
+    class="dark"
+    class.judged={play.accused is not none}
+    on.mount={double_click.listen_for_keys()}
+    on.pointerup={double_click.note_release(event)}
+  >
     <header>
       <h1>"Who Added That " <em>"Postscript?"</em></h1>
       <Score game={play.current}/>

@@ -187,3 +187,66 @@ test "so is a spot on a line, where marking it brings up the Accuse bar" {
   tab.point_at(css("main"), 300, 400 + 660)
   expect_a_pause(tab)
 }
+
+fn click_at(tab: BrowserTab, target: Str, x: F64, y: F64, after: Duration = 0s) {
+  box = tab.bounding_box(target)
+  tab.point_at(target, x - box.x, y - box.y)
+  click_again(tab, after)
+}
+
+// In this window, Trace comes up all around this spot on the glass's button.
+const spot_x = 244.0
+const spot_y = 672.0
+
+fn open_over_trace() -> BrowserTab {
+  tab = open_in(third_letter, 1366, 730)
+  tab.set_reduced_motion(true)
+  click_at(tab, "Magnifying glass", spot_x, spot_y)
+  tab
+}
+
+test "the pause reaches ten pixels and lasts one second, and no more" {
+  set_time_limit(60s)
+  (across, down, delay, sheets_used) = each(
+    (10.0, 0.0, 700ms, 0),
+    (-6.0, -8.0, 700ms, 0),
+    (0.0, 0.0, 999ms, 0),
+    (11.0, 0.0, 700ms, 1),
+    (-8.0, -8.0, 700ms, 1),
+    (0.0, 0.0, 1001ms, 1),
+  )
+  tab = open_over_trace()
+  click_at(tab, "Trace", spot_x + across, spot_y + down, after: delay)
+  expect saved_game(tab).sheets_used == sheets_used
+}
+
+test "clicks elsewhere work in the meantime, and don't end the pause" {
+  set_time_limit(60s)
+  tab = open_over_trace()
+  tab.click("Close")
+  tab.press_in("Magnifying glass", "enter")
+  tab.click(css("{pane_of(2)} input"))
+  click_at(tab, "Trace", spot_x, spot_y, after: 700ms)
+  expect tab.is_visible("2 sheets left") and tab.is_enabled(css("dialog .accuse"))
+}
+
+test "the keyboard works during the pause, even after a stray click" {
+  set_time_limit(60s)
+  tab = open_over_trace()
+  click_again(tab, 700ms)
+  tab.press_in("Trace", each("enter", "space"))
+  expect tab.is_visible("1 sheet left")
+
+  tab.press_in(css("{pane_of(2)} input"), "space")
+  tab.press("enter")
+  expect tab.is_visible("Caught! No. 3 is Madame Vesper’s.")
+}
+
+test "a click that brings nothing up starts no pause" {
+  set_time_limit(60s)
+  tab = open_over_trace()
+  click_again(tab, 2s)
+  helpers.choose_habit(tab, :loops)
+  click_at(tab, "Trace", spot_x, spot_y, after: 700ms)
+  expect saved_game(tab).traced == [Habit.slant, :loops]
+}

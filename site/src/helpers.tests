@@ -1,5 +1,5 @@
 import json
-import test_tabs { BrowserTab, css, open_blank_tab }
+import test_tabs { BrowserTab, css, open_blank_tab, wait }
 import ./game { Game }
 import ./habit { Habit }
 import ./hand { Mark, transcript }
@@ -44,7 +44,9 @@ pub fn letter_of(game: Game) -> Letter { game.letter() else panic("no letter is 
 
 pub fn postscript(place: Int) -> Text { css(".postscript:nth-of-type({place + 1}) input") }
 
+// This reads the letter first, or its click would be taken for a repeat of the last accusation's.
 pub fn accuse(tab: BrowserTab, place: Int) {
+  wait(2s)
   tab.click(postscript(place))
   tab.click("Accuse no. {place + 1}")
 }

@@ -1,5 +1,6 @@
 // Choosing a neighbor, which starts a game with new hands.
 import widgets/dialog
+import ./double_click
 import ./play
 import ./rivals { Neighbor }
 
@@ -15,10 +16,7 @@ pub view Neighbors(on.start) {
       <button
         aria-label="Play against {neighbor.called}"
         aria-describedby="about-{neighbor.name}"
-        on.click={
-          play.start(neighbor)
-          on.start()
-        }
+        on.click={if play.start(neighbor) { on.start() }}
       >
         <strong>{neighbor.called}</strong>
         <small id="about-{neighbor.name}">{description(neighbor)}</small>
@@ -29,6 +27,12 @@ pub view Neighbors(on.start) {
 
 pub view NewGameButton() {
   var is_choosing = false
+
+  task note_each_opening {
+    restart on @is_choosing
+
+    double_click.note_opening()
+  }
 
   <button class="link" on.click={@is_choosing = true}>"New game"</button>
   if @is_choosing {

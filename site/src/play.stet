@@ -1,5 +1,6 @@
 // The game in progress. It's saved at every move, so a reload can't take an accusation back.
 import storage
+import ./double_click
 import ./evidence
 import ./game { Game }
 import ./habit { Habit }
@@ -70,6 +71,15 @@ pub fn look_at(chosen: Habit?) {
 pub fn stack_letter(chosen: u8) { @focus.stacked_letter = chosen }
 pub fn examine(place: Place) { @focus.is_on_accused = place == @accused }
 
+// A mark brings up the Accuse bar, which on a small screen comes over the line that was clicked.
+live is_bar_up = @suspect is not none and not @is_glass_open
+
+task note_each_opening {
+  restart on @current.seed, @current.round(), @current.stage, @is_glass_open, @is_bar_up
+
+  double_click.note_opening()
+}
+
 // A tab that was frozen may have missed another tab's moves. A move that was meant for what it
 // still shows is then dropped, and the tab catches up.
 fn make_move(move: pure fn(edit Game)) {
@@ -78,6 +88,7 @@ fn make_move(move: pure fn(edit Game)) {
 }
 
 pub fn accuse() {
+  if double_click.is_stray() { return }
   place = @suspect else return
   close_glass()
 
@@ -87,20 +98,28 @@ pub fn accuse() {
 }
 
 pub fn trace_habit() {
+  if double_click.is_stray() { return }
   chosen = @habit
   make_move(game => game.trace(chosen))
 }
 
-pub fn teach(named: Habit) { make_move(game => game.teach(named)) }
+pub fn teach(named: Habit) {
+  if double_click.is_stray() { return }
+  make_move(game => game.teach(named))
+}
 
 pub fn move_on() {
+  if double_click.is_stray() { return }
   make_move(game => game.move_on())
   @focus = Focus {}
 }
 
-pub fn start(neighbor: Neighbor) {
+// Returns false if the click was a stray one.
+pub fn start(neighbor: Neighbor) -> Bool {
+  if double_click.is_stray() { return false }
   fresh = Game(fresh_seed(), neighbor)
   make_move(game => game = copy fresh)
   @focus = Focus {}
   Window.focus("headline")
+  true
 }
