@@ -1,5 +1,6 @@
 #!/usr/bin/env python3
 """What happens only on a phone, where a finger has a width and the page may be panned."""
+import itertools
 import time
 import unittest
 
@@ -17,6 +18,45 @@ class Phone(BrowserTest):
         time.sleep(0.7)
         self.tab.tap(x, y, at=start + 0.7)
         time.sleep(0.5)
+
+    def tap_on(self, target):
+        self.tab.reveal(target)
+        self.tab.tap(*self.tab.boxes(target)[0].middle())
+        self.tab.draw()
+
+    def watch_width(self):
+        """Notes how wide the page is in each frame from now on."""
+        self.tab.run("""widths = new Set(), function note() {
+            widths.add(innerWidth).add(document.documentElement.scrollWidth)
+            requestAnimationFrame(note)
+        }()""")
+
+    def expect_width_kept(self):
+        self.assertEqual(self.tab.run("[...widths]"), [self.tab.width])
+
+    def test_the_verdict_keeps_to_the_width_of_the_phone(self):
+        for size, accused in itertools.product([PHONE, (360, 640)], [3, 1]):
+            with self.subTest(size=size, accused=accused):
+                self.tab.open(RAINY, size)
+                self.watch_width()
+                self.tap_on(postscript(accused))
+                self.tap_on(".primary")
+                self.tab.wait_for(".flying")
+                time.sleep(1.5)
+                self.expect_width_kept()
+                (way_on,) = self.tab.boxes("#verdict > button")
+                self.assertTrue(0 <= way_on.top and way_on.bottom <= self.tab.height)
+
+                for habit in range(6):
+                    self.tap_on(f"[role=tab]:nth-child({habit + 1})")
+                    self.tab.wait_for(".flying")
+                    time.sleep(0.4)
+                self.expect_width_kept()
+
+                self.tab.call(
+                    "Input.synthesizeScrollGesture", x=300, y=300, xDistance=-200, gestureSourceType="touch"
+                )
+                self.assertEqual(self.tab.run("visualViewport.pageLeft"), 0)
 
     def test_a_slow_double_tap_on_the_way_to_the_ending_starts_no_game(self):
         # The second tap is 11 pixels above Mrs. Pruitt's button, and the browser moves it there.
