@@ -5,7 +5,7 @@ import time
 import unittest
 
 from chromium import DRY, PHONE, RAINY, BrowserTest
-from screens import HABITS, postscript
+from screens import HABITS, SCREENS, open_screen, postscript
 
 
 class Phone(BrowserTest):
@@ -57,6 +57,22 @@ class Phone(BrowserTest):
                     "Input.synthesizeScrollGesture", x=300, y=300, xDistance=-200, gestureSourceType="touch"
                 )
                 self.assertEqual(self.tab.run("visualViewport.pageLeft"), 0)
+
+    def test_no_animation_on_any_screen_reaches_past_the_side(self):
+        # A phone widens the page for good if anything sticks out, even for one frame.
+        self.tab.call("Animation.setPlaybackRate", playbackRate=0)
+        self.addCleanup(self.tab.call, "Animation.setPlaybackRate", playbackRate=1)
+        for size, name in itertools.product([PHONE, (320, 568)], SCREENS):
+            with self.subTest(name, size=size):
+                open_screen(self.tab, name, size)
+                widths = self.tab.run("""(animations => [...Array(10).keys()].map(tenths => {
+                    for (const animation of animations) {
+                        const { delay, duration } = animation.effect.getComputedTiming()
+                        animation.currentTime = delay + duration * tenths / 10
+                    }
+                    return document.documentElement.scrollWidth
+                }))(document.getAnimations())""")
+                self.assertEqual(max(widths), self.tab.width)
 
     def test_a_slow_double_tap_on_the_way_to_the_ending_starts_no_game(self):
         # The second tap is 11 pixels above Mrs. Pruitt's button, and the browser moves it there.
