@@ -99,8 +99,9 @@ input:disabled { cursor: default }
   animation: stamp 260ms ease-in;
 }
 
+/* Its right edge stays put, since a phone widens the page for anything that sticks out. */
 @keyframes stamp {
-  from { scale: 2.6; opacity: 0 }
+  from { scale: 2.6; translate: -80% 0; opacity: 0 }
 }
 
 footer {
