@@ -4,7 +4,7 @@ import time
 import unittest
 
 from chromium import RAINY, BrowserTest
-from screens import GLASS
+from screens import GLASS, SCREENS, open_screen
 
 
 class Rest(BrowserTest):
@@ -42,6 +42,15 @@ class Rest(BrowserTest):
         self.tab.open(RAINY, is_still=True)
         self.assertFalse(self.is_rain_falling())
         self.expect_rain_in_sight()
+
+    def test_on_every_screen_each_animation_is_over_in_ten_seconds(self):
+        for name in SCREENS:
+            with self.subTest(name):
+                open_screen(self.tab, name, (1366, 900))  # A shorter window hides the courtyard.
+                lasting = self.tab.run("""document.getAnimations()
+                    .filter(it => it.effect.getComputedTiming().endTime > 10000)
+                    .map(it => it.animationName)""")
+                self.assertEqual(lasting, [])
 
 
 unittest.main()
