@@ -73,7 +73,8 @@ cards, the practice sheet and the endings stay dry.
   forgery is as likely to be hit as any other line. A game that was saved before there was rain opens
   where it was, and has rain if its letter is a rainy one.
 - Rain changes no wording, no stroke outside the two words, and not which line is forged.
-- The rain stands still for anyone who has asked for reduced motion. In a wide, short window, such as
+- The rain falls for eight seconds, and then stands still, so that the computer can rest. It's still
+  from the start for anyone who has asked for reduced motion. In a wide, short window, such as
   1366×768, the courtyard makes way for the light table after an accusation, in any weather.
 
 ## Double clicks

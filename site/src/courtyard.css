@@ -46,7 +46,8 @@
   stroke-width: 0.9;
   stroke-linecap: round;
   stroke-dasharray: 9 38;
-  animation: fall 420ms linear infinite;
+  /* It stands still after eight seconds, since each frame of it costs the processor. */
+  animation: fall 420ms linear 19;
 }
 
 text {

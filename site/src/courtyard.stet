@@ -52,7 +52,7 @@ pub view Courtyard(game: Game) {
     <text x="376" y="139">"Posy"</text>
     <Garden/>
     <WashingLine key={(game.seed, game.round())} mood={@mood}/>
-    if game.is_raining() { <Rain/> }
+    if game.is_raining() { <Rain key={(game.seed, game.round())}/> }
     if @mood is :caught | :fooled {
       <g class="outburst">
         <path d="M236 28h40q6 0 6 6v12q0 6-6 6h-34l-12 10l4-11q-4-1-4-5v-12q0-6 6-6z"/>
