@@ -229,8 +229,7 @@ def commonest(colors):
 
 
 class BrowserTest(unittest.TestCase):
-    @classmethod
-    def setUpClass(cls):
-        cls.browser = Browser()
-        cls.addClassCleanup(cls.browser.close)
-        cls.tab = Tab(cls.browser)
+    def setUp(self):
+        self.browser = Browser()
+        self.addCleanup(self.browser.close)
+        self.tab = Tab(self.browser)

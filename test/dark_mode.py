@@ -12,7 +12,7 @@ CREAM, NAVY = (251, 243, 225), (29, 42, 92)
 SCHEMES = ["dark", "light"]
 
 # The whole of any screen fits in this.
-TALL_PHONE = (390, 1300)
+TALL_PHONE = (390, 1600)
 
 
 class DarkMode(BrowserTest):

@@ -61,7 +61,6 @@ class Phone(BrowserTest):
     def test_no_animation_on_any_screen_reaches_past_the_side(self):
         # A phone widens the page for good if anything sticks out, even for one frame.
         self.tab.call("Animation.setPlaybackRate", playbackRate=0)
-        self.addCleanup(self.tab.call, "Animation.setPlaybackRate", playbackRate=1)
         for size, name in itertools.product([PHONE, (320, 568)], SCREENS):
             with self.subTest(name, size=size):
                 open_screen(self.tab, name, size)

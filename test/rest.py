@@ -23,20 +23,25 @@ class Rest(BrowserTest):
         pairs = zip(wet.colors(courtyard), self.tab.picture().colors(courtyard))
         self.assertGreater(sum(one != other for one, other in pairs), 500)
 
-    def test_the_rain_falls_at_first_and_after_ten_seconds_takes_under_5_percent_of_a_core(self):
-        for is_magnified in False, True:
-            with self.subTest(is_magnified=is_magnified):
-                self.tab.open(RAINY)
-                rests_from = time.monotonic() + 10
-                self.assertTrue(self.is_rain_falling())
-                if is_magnified:
-                    self.tab.press(GLASS)
-                time.sleep(max(0, rests_from - time.monotonic()))
+    def expect_rest(self, controls):
+        """The rain falls at first, and ten seconds later the page takes under 5% of a core."""
+        self.tab.open(RAINY)
+        rests_from = time.monotonic() + 10
+        self.assertTrue(self.is_rain_falling())
+        for control in controls:
+            self.tab.press(control)
+        time.sleep(max(0, rests_from - time.monotonic()))
 
-                before = self.seconds_worked()
-                time.sleep(10)
-                self.assertLess(self.seconds_worked() - before, 0.5)
-                self.expect_rain_in_sight()
+        before = self.seconds_worked()
+        time.sleep(10)
+        self.assertLess(self.seconds_worked() - before, 0.5)
+        self.expect_rain_in_sight()
+
+    def test_a_rainy_letter_comes_to_rest(self):
+        self.expect_rest([])
+
+    def test_so_does_one_under_the_glass(self):
+        self.expect_rest([GLASS])
 
     def test_with_reduced_motion_it_is_still_from_the_start(self):
         self.tab.open(RAINY, is_still=True)
