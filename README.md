@@ -7,10 +7,11 @@ in another hand.
 It's a web page of HTML and SVG, written in Stet. Stet's pages are experimental, and this one has
 been tried only in Chromium.
 
-    stet run --watch    # serves it at http://127.0.0.1:8080, and needs Node 22.15 or later
-    stet test           # runs the tests, many of them in Chromium
-    stet prove          # proves the claims
-    stet release        # writes the site to site/dist
+    stet run --watch     # serves it at http://127.0.0.1:8080, and needs Node 22.15 or later
+    stet test            # runs the tests, many of them in Chromium
+    stet test --scripts  # also runs test/, which needs Python 3.10 and Chromium 140 or later
+    stet prove           # proves the claims
+    stet release         # writes the site to site/dist
 
 ## How to play
 
@@ -184,8 +185,12 @@ word doesn't count as a use, a match or a sign of a habit.
 - Either ending's note is within Silas's range. Its postscript is in the neighbor's own hand after a
   win, and in the hand that they forge in after a loss.
 
-**Where the proofs stop.** None covers the pen, the views, or play.stet, which hands the game to the
-views and saves it. Nor do they rule out every crash. Making the hands, writing a letter from its words
+**Proved of the page** (app.stet): every way to `make_move`, which saves each move, first asks whether
+the click is a stray second one, and goes on only if it isn't. Telling which clicks are stray is only
+tested.
+
+**Where the proofs stop.** Nothing else covers the pen, the views, or play.stet, which hands the game to
+the views and saves it. Nor do they rule out every crash. Making the hands, writing a letter from its words
 and stacking it are proved not to crash, but choosing the words and where the rain lands are only
 tested for that. The rain would crash on a note or postscript with no word that it may smudge, so a
 test checks that each has one.
@@ -218,13 +223,25 @@ test checks that each has one.
 - That a reload or a second tab shows the same game, and that no button in a tab that has fallen
   behind changes the save.
 - The keyboard and a phone's screen, and that no stamp covers a word.
+- That a second click makes no move, wherever a button comes up under the first in two windows, and
+  that the pause ends at 10 pixels and one second. So too with a fingertip, and on a pinched page.
+
+**Tested by the scripts in test/,** which drive the built site in Chromium with emulated settings. They
+share a list of ten screens (screens.py), so add any new one to it.
+
+- With automatic dark mode, each screen matches its usual picture, at a grain of four pixels.
+- With forced colors, in either theme, ink and type stand out by 3 to 1, smudges are blurs, dialogs
+  hide what's behind them, and whatever is marked or chosen looks it.
+- No animation makes the page wider than a phone, and none lasts over ten seconds. After that, a rainy
+  letter takes under 5% of a core.
 
 Whether a difference can be seen by eye was judged from pictures, and isn't checked. The same goes
 for the blur: that it hides its own word's strokes, and no other word.
 
 ## The code
 
-It's all in site/src, with each file's tests and styles beside it.
+It's all in site/src, with each file's tests and styles beside it. Give any new pale surface the class
+`stationery` (site/style.css), so that it keeps its colors under the browser's color settings.
 
 | Part | Files |
 |-|-|
