@@ -42,6 +42,7 @@ Silas's note, and then the five postscripts. It shows no figure, gauge or remark
   the mark. Whether the glass is open isn't saved.
 - A small character is at least 24 pixels high in a 390×700 window, and 36 in 1366×768. In both,
   the whole glass fits without scrolling. In a much shorter window, it scrolls.
+- With a 24-pixel default font at 390×700, the row of characters for Joins runs off both sides.
 
 ## Tracing paper
 
