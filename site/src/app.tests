@@ -1,6 +1,8 @@
 import test_tabs { BrowserTab, css, open_tab }
 import ./game { Game }
-import ./helpers { accuse, drawn_passage, letter_of, open_game, paths_of, postscript }
+import ./helpers/clicks { accuse, open_game, postscript }
+import ./helpers/games { letter_of }
+import ./helpers/readings { drawn_passage, paths_of }
 
 with test_tabs
 

@@ -1,6 +1,7 @@
 import test_tabs { BrowserTab, css }
 import ./habit { Habit }
-import ./helpers { accuse, after_lessons, after_miss, letter_of, open_game, stocking_game }
+import ./helpers/clicks { accuse, open_game }
+import ./helpers/games { after_lessons, after_miss, letter_of, stocking_game }
 
 test "the courtyard follows the game" with test_tabs {
   tab = open_game(Game(11, :finch))

@@ -7,7 +7,8 @@ import ./game { Game }
 import ./habit { Habit }
 import ./hand { Mark, transcript }
 import ./evidence { Clipping }
-import ./helpers { after_lessons, after_miss, letter_of, open_game, pane_of, postscript, switch_to }
+import ./helpers/clicks { choose_character, open_game, pane_of, postscript, switch_to }
+import ./helpers/games { after_lessons, after_miss, letter_of }
 import ./letter { Letter, note_passage }
 import ./pile { Frame, Specimen }
 import ./rivals { Neighbor }
@@ -197,7 +198,7 @@ fn expect_plain_glass(tab: BrowserTab, letter: Letter, habit: Habit, is_traced: 
 
   // The rarest character is the likeliest to leave some panes empty.
   character = offered[offered.size - 1]
-  helpers.choose_character(tab, character)
+  choose_character(tab, character)
   for place, marks in letter.postscripts {
     pane = describe_pane(letter, place, habit, character, is_traced)
     expect pane.filter(selector => not is_there(tab, selector)) == []

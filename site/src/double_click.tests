@@ -1,9 +1,9 @@
 import test_tabs { BoundingBox, BrowserTab, css, open_blank_tab, wait }
 import ./game { Game }
 import ./habit { Habit }
-import ./helpers {
-  after_lessons, after_miss, open_game, pane_of, postscript, saved_game, stocking_game, switch_to,
-}
+import ./helpers/clicks { choose_habit, open_game, pane_of, postscript, switch_to }
+import ./helpers/games { after_lessons, after_miss, letter_of, stocking_game }
+import ./helpers/readings { saved_game }
 
 with test_tabs
 
@@ -93,10 +93,10 @@ data Opener { game: Game, way: List<Text>, control: Text }
 fn every_opener() -> List<Opener> {
   var caught = copy third_letter, fooled = after_miss(stocking_game)
   caught.accuse(2)
-  fooled.accuse((helpers.letter_of(fooled).forged + 1) % 5)
+  fooled.accuse((letter_of(fooled).forged + 1) % 5)
   var practicing = copy caught, last = after_lessons(stocking_game, Habit.all[..5])
   practicing.teach(:slant)
-  last.accuse(helpers.letter_of(last).forged)
+  last.accuse(letter_of(last).forged)
   var beaten = copy third_letter, winning = copy last
   beaten.accuse(0)
   winning.teach(:dots)
@@ -246,7 +246,7 @@ test "a click that brings nothing up starts no pause" {
   set_time_limit(60s)
   tab = open_over_trace()
   click_again(tab, 2s)
-  helpers.choose_habit(tab, :loops)
+  choose_habit(tab, :loops)
   click_at(tab, "Trace", spot_x, spot_y, after: 700ms)
   expect saved_game(tab).traced == [Habit.slant, :loops]
 }

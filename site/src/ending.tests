@@ -1,7 +1,9 @@
 import test_tabs { css }
 import ./game { Game }
 import ./habit { Habit }
-import ./helpers { accuse, after_lessons, hearts, letter_of, open_game, postscript }
+import ./helpers/clicks { accuse, open_game, postscript }
+import ./helpers/games { after_lessons, letter_of }
+import ./helpers/readings { hearts }
 
 with test_tabs
 

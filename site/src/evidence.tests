@@ -1,6 +1,6 @@
 import random
 import ./game { Game }
-import ./helpers { wet_stocking }
+import ./helpers/smudges { wet_stocking }
 import ./rivals { Rivals }
 import ./wording { Wording, postscript_count }
 

@@ -1,5 +1,5 @@
 import ./habit { Habit }
-import ./helpers { after_lessons }
+import ./helpers/games { after_lessons }
 import ./pen { Glyph }
 
 test "the alphabet has every character of both endings" {

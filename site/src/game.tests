@@ -1,5 +1,6 @@
 import ./evidence
-import ./helpers { letter_of, smudged_words }
+import ./helpers/games { letter_of }
+import ./helpers/smudges { smudged_words }
 import ./habit { Form }
 import ./hand { Mark, transcript }
 import ./lens

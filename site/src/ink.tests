@@ -1,6 +1,7 @@
 import test_tabs { css }
 import ./game { Game }
-import ./helpers { letter_of, open_game }
+import ./helpers/clicks { open_game }
+import ./helpers/games { letter_of }
 
 test "a word's letters are set along its line, and the light falls on the right one"
     with test_tabs {

@@ -1,5 +1,6 @@
 import ./game { Game }
-import ./helpers { after_lessons, letter_of, stocking_game, wet_stocking }
+import ./helpers/games { after_lessons, letter_of, stocking_game }
+import ./helpers/smudges { wet_stocking }
 import ./letter { note_passage }
 import ./rivals { Neighbor }
 

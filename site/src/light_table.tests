@@ -1,7 +1,8 @@
 import test_tabs { css }
 import ./evidence
 import ./game { Game }
-import ./helpers { accuse, letter_of, open_game }
+import ./helpers/clicks { accuse, open_game }
+import ./helpers/games { letter_of }
 
 // The number that follows `label` in an attribute, up to `unit`.
 fn number_after(attribute: Text?, label: Str, unit: Str) -> F64 {

@@ -1,8 +1,7 @@
 import test_tabs { BrowserTab, css, role }
-import ./helpers {
-  after_lessons, choose_character, choose_habit, glass_state, hearts, letter_of, open_game,
-  open_glass, pane_counts, postscript, sheets, stocking_game,
-}
+import ./helpers/clicks { choose_character, choose_habit, open_game, open_glass, postscript }
+import ./helpers/games { after_lessons, stocking_game }
+import ./helpers/readings { glass_state, hearts, pane_counts, sheets }
 
 with test_tabs
 

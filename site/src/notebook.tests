@@ -1,6 +1,8 @@
 import test_tabs { BrowserTab, css }
 import ./game { Game }
-import ./helpers { accuse, after_lessons, drawn_passage, letter_of, open_game, paths_of, switch_to }
+import ./helpers/clicks { accuse, open_game, switch_to }
+import ./helpers/games { after_lessons, letter_of }
+import ./helpers/readings { drawn_passage, paths_of }
 
 with test_tabs
 

@@ -2,10 +2,8 @@ import test_tabs { BrowserTab, BoundingBox, css }
 import ./curve { Curve, Point }
 import ./habit { Form }
 import ./hand { Mark }
-import ./helpers {
-  after_lessons, choose_character, choose_habit, letter_of, open_glass, pane_of, stocking_game,
-  trace_habit,
-}
+import ./helpers/clicks { choose_character, choose_habit, open_glass, pane_of, trace_habit }
+import ./helpers/games { after_lessons, letter_of, stocking_game }
 import ./pen { Glyph, high_entry, low_entry }
 import ./wording { shared_letters }
 import ./evidence

@@ -1,8 +1,8 @@
 import json
 import test_tabs { BrowserTab, css, open_tab }
-import ./helpers {
-  after_lessons, after_miss, hearts, letter_of, open_game, postscript, saved_game, switch_to,
-}
+import ./helpers/clicks { open_game, postscript, switch_to }
+import ./helpers/games { after_lessons, after_miss, letter_of }
+import ./helpers/readings { hearts, saved_game }
 
 with test_tabs
 
@@ -50,7 +50,7 @@ test "each first visit and each new game has a seed of its own, so the picks can
   var seeds = Set<Int>()
   for browser in ["one", "another"] {
     tab = open_tab("/", browser: browser)
-    helpers.accuse(tab, 0)
+    clicks.accuse(tab, 0)
     seeds.add(saved_game(tab).seed)
     for neighbor in Neighbor.all {
       tab.click("New game")
@@ -147,7 +147,7 @@ test "from a first visit on, a reload or a second tab shows the game that's on t
   expect_kept(tab)
   for is_right in [true, false] {
     forged = letter_of(saved_game(tab)).forged
-    helpers.accuse(tab, if is_right { forged } else { (forged + 1) % 5 })
+    clicks.accuse(tab, if is_right { forged } else { (forged + 1) % 5 })
     expect_kept(tab)
     if is_right {
       tab.click("“It was the slant!”")

@@ -1,7 +1,9 @@
 import test_tabs { css }
 import ./drill { Drill }
 import ./game { Game }
-import ./helpers { accuse, after_lessons, drawn_passage, letter_of, open_game, paths_of }
+import ./helpers/clicks { accuse, open_game }
+import ./helpers/games { after_lessons, letter_of }
+import ./helpers/readings { drawn_passage, paths_of }
 
 with test_tabs
 

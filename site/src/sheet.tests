@@ -1,6 +1,8 @@
 import test_tabs { BrowserTab, becomes_true, css, open_tab, wait }
 import ./game { Game }
-import ./helpers { accuse, hearts, letter_of, open_game, postscript }
+import ./helpers/clicks { accuse, open_game, postscript }
+import ./helpers/games { letter_of }
+import ./helpers/readings { hearts }
 
 with test_tabs
 

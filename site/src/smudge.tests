@@ -3,10 +3,12 @@ import test_tabs { BoundingBox, BrowserTab, css, open_tab }
 import ./game { Game }
 import ./habit { Habit }
 import ./hand
-import ./helpers {
-  accuse, accuse_from_glass, after_lessons, drawn_passage, hearts, letter_of, open_game, open_glass,
-  pane_counts, pane_of, paths_of, sheets, stocking_game, trace_habit,
+import ./helpers/clicks {
+  accuse, accuse_from_glass, choose_character, choose_habit, open_game, open_glass, pane_of,
+  postscript, trace_habit,
 }
+import ./helpers/games { after_lessons, after_miss, letter_of, stocking_game }
+import ./helpers/readings { drawn_passage, glass_state, hearts, pane_counts, paths_of, sheets }
 import ./script
 
 with test_tabs
@@ -90,17 +92,17 @@ test "the glass and a tracing pass over the smudged words" {
   expect pane_counts(tab, ".tracing > g") == [0, 16, 16, 16, 16, 16]
 
   // No. 5's only g's are in "getting".
-  helpers.choose_habit(tab, :tails)
-  expect helpers.glass_state(tab) == "Tails: yg, on y"
-  helpers.choose_character(tab, 'g')
+  choose_habit(tab, :tails)
+  expect glass_state(tab) == "Tails: yg, on y"
+  choose_character(tab, 'g')
   expect tab.texts(css("{pane_of(4)} .absent")) == ["No g here"]
 }
 
 test "a tracing leaves out the note's smudged word" {
   // The note has five h's, and one is in "have".
-  tab = open_glass(helpers.after_miss(helpers.after_miss(stocking_game)))
+  tab = open_glass(after_miss(after_miss(stocking_game)))
   trace_habit(tab, :loops)
-  helpers.choose_character(tab, 'h')
+  choose_character(tab, 'h')
   expect tab.count(css("{pane_of(4)} .tracing > g")) == 4
 }
 
@@ -117,8 +119,8 @@ test "the light table stacks and lights nothing from a smudged word" {
 
 test "a line is marked by a press on its smudge, and accused as any other is" {
   tab = open_game(third_letter())
-  (line, word) = (tab.bounding_box(helpers.postscript(4)), tab.bounding_box(css(getting)))
-  tab.point_at(helpers.postscript(4), word.x - line.x + 20, word.y - line.y + 20)
+  (line, word) = (tab.bounding_box(postscript(4)), tab.bounding_box(css(getting)))
+  tab.point_at(postscript(4), word.x - line.x + 20, word.y - line.y + 20)
   tab.pointer_down()
   tab.pointer_up()
   tab.click("Accuse no. 5")

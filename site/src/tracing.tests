@@ -1,11 +1,12 @@
 // Tracing paper, as a player meets it in the glass, in the save and in the endings.
 import test_tabs { BrowserTab, css, open_tab }
 import ./habit { Habit }
-import ./helpers {
-  accuse, accuse_from_glass, after_lessons, after_miss, choose_character, choose_habit,
-  drawn_passage, glass_state, hearts, letter_of, open_game, open_glass, pane_counts, pane_of,
-  paths_of, sheets, stocking_game, trace_habit,
+import ./helpers/clicks {
+  accuse, accuse_from_glass, choose_character, choose_habit, open_game, open_glass, pane_of,
+  switch_to, trace_habit,
 }
+import ./helpers/games { after_lessons, after_miss, letter_of, stocking_game }
+import ./helpers/readings { drawn_passage, glass_state, hearts, pane_counts, paths_of, sheets }
 
 with test_tabs
 
@@ -95,7 +96,7 @@ test "a tab that missed a tracing drops its own, and catches up" {
   set_time_limit(60s)
   first = open_glass(stocking_game)
   second = open_tab("/", browser: "frozen")
-  helpers.switch_to(second, stocking_game)
+  switch_to(second, stocking_game)
   second.click("Magnifying glass")
   trace_habit(first, :tails)
   save = first.stored(:local, "game")

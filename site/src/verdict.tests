@@ -2,9 +2,9 @@ import test_tabs { BrowserTab, css }
 import ./evidence { Finding }
 import ./game { Game }
 import ./hand { Mark }
-import ./helpers {
-  accuse, after_lessons, after_miss, drawn_passage, letter_of, open_game, paths_of,
-}
+import ./helpers/clicks { accuse, open_game }
+import ./helpers/games { after_lessons, after_miss, letter_of }
+import ./helpers/readings { drawn_passage, paths_of }
 import ./rivals { Neighbor }
 
 with test_tabs
