@@ -1,7 +1,7 @@
 import test_tabs { BrowserTab, css, open_tab }
 import ./game { Game }
 import ./helpers/clicks { accuse, open_game, postscript }
-import ./helpers/games { letter_of }
+import ./helpers/games { letter_of, skylight_game }
 import ./helpers/readings { drawn_passage, paths_of }
 
 with test_tabs
@@ -12,7 +12,7 @@ test "a first visit shows a note and five postscripts" {
 }
 
 test "each passage is drawn from its own marks, and can be read aloud" {
-  game = Game(11, :pruitt)
+  game = skylight_game
   letter = letter_of(game)
   tab = open_game(game)
   expect drawn_passage(tab, 5, letter.note) == paths_of(letter.note)

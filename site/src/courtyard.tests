@@ -1,10 +1,12 @@
 import test_tabs { BrowserTab, css }
 import ./habit { Habit }
 import ./helpers/clicks { accuse, open_game }
-import ./helpers/games { after_lessons, after_miss, letter_of, stocking_game }
+import ./helpers/games {
+  after_lessons, after_miss, finch_game, innocent_place, letter_of, stocking_game,
+}
 
 test "the courtyard follows the game" with test_tabs {
-  tab = open_game(Game(11, :finch))
+  tab = open_game(finch_game)
   expect tab.texts(css(".courtyard text")) == ["Silas", "Mr. Finch", "Posy"]
   expect tab.count(css(".envelope")) == 1
   accuse(tab, 1)
@@ -47,7 +49,7 @@ test "it rains on letter 7 until it's put away, even if that loses the game" wit
   game = after_miss(after_miss(after_lessons(stocking_game, Habit.all[..4])))
   tab = open_game(game)
   expect tab.texts(css("#headline")) == ["Letter 7 has crossed the courtyard in the rain."]
-  accuse(tab, (letter_of(game).forged + 1) % 5)
+  accuse(tab, innocent_place(game))
   expect_weather(tab, true)
   tab.click("See how it ends")
   expect_weather(tab, false)

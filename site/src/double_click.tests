@@ -2,13 +2,13 @@ import test_tabs { BoundingBox, BrowserTab, css, open_blank_tab, wait }
 import ./game { Game }
 import ./habit { Habit }
 import ./helpers/clicks { choose_habit, open_game, pane_of, postscript, switch_to }
-import ./helpers/games { after_lessons, after_miss, letter_of, stocking_game }
+import ./helpers/games {
+  accused_at, accused_rightly, accused_wrongly, after_lessons, after_miss, at_practice,
+  rain_after_misses, stocking_game,
+}
 import ./helpers/readings { saved_game }
 
 with test_tabs
-
-// Letter 3, in the rain, with no. 3 forged.
-const third_letter = after_miss(after_miss(stocking_game))
 
 const last_lesson = `{"seed":77,"neighbor":"vesper","misses":0,"stage":{"practicing":"dots"},`
   + `"learned":["slant","loops","joins","tails","crossbars","dots"]}`
@@ -37,7 +37,7 @@ fn click_again(tab: BrowserTab, after: Duration) {
 
 test "a slow double click on the glass's button spends no sheet" {
   set_time_limit(60s)
-  tab = open_in(third_letter, 1366, 730)
+  tab = open_in(rain_after_misses, 1366, 730)
   tab.set_reduced_motion(each(false, true))
   tab.click("Magnifying glass")
   click_again(tab, 700ms)
@@ -50,7 +50,7 @@ test "a slow double click on the glass's button spends no sheet" {
 
 test "a slow double click on Accuse names no habit, from the paper or the glass" {
   set_time_limit(60s)
-  tab = open_in(third_letter, 390, 700)
+  tab = open_in(rain_after_misses, 390, 700)
   tab.click(postscript(2))
   is_from_glass = each(false, true)
   if is_from_glass { tab.click("Magnifying glass") }
@@ -91,28 +91,20 @@ test "a second click that's far from the first does start one" {
 data Opener { game: Game, way: List<Text>, control: Text }
 
 fn every_opener() -> List<Opener> {
-  var caught = copy third_letter, fooled = after_miss(stocking_game)
-  caught.accuse(2)
-  fooled.accuse((letter_of(fooled).forged + 1) % 5)
-  var practicing = copy caught, last = after_lessons(stocking_game, Habit.all[..5])
-  practicing.teach(:slant)
-  last.accuse(letter_of(last).forged)
-  var beaten = copy third_letter, winning = copy last
-  beaten.accuse(0)
-  winning.teach(:dots)
+  last = after_lessons(stocking_game, Habit.all[..5])
   won = after_lessons(stocking_game, Habit.all)
   (line, glass) = (postscript(2), Text("Magnifying glass"))
   [
-    Opener { game: third_letter, way: [line], control: glass },
-    Opener { game: third_letter, way: [line, glass], control: "Close" },
-    Opener { game: third_letter, way: [line], control: "Accuse no. 3" },
-    Opener { game: third_letter, way: [line, glass], control: css("dialog .accuse") },
-    Opener { game: caught, way: [], control: "“It was the slant!”" },
-    Opener { game: last, way: [], control: "“It was the dots!”" },
-    Opener { game: fooled, way: [], control: "Next letter" },
-    Opener { game: practicing, way: [], control: "Next letter" },
-    Opener { game: beaten, way: [], control: "See how it ends" },
-    Opener { game: winning, way: [], control: "See how it ends" },
+    Opener { game: rain_after_misses, way: [line], control: glass },
+    Opener { game: rain_after_misses, way: [line, glass], control: "Close" },
+    Opener { game: rain_after_misses, way: [line], control: "Accuse no. 3" },
+    Opener { game: rain_after_misses, way: [line, glass], control: css("dialog .accuse") },
+    Opener { game: accused_rightly(rain_after_misses), way: [], control: "“It was the slant!”" },
+    Opener { game: accused_rightly(last), way: [], control: "“It was the dots!”" },
+    Opener { game: accused_wrongly(after_miss(stocking_game)), way: [], control: "Next letter" },
+    Opener { game: at_practice(rain_after_misses, :slant), way: [], control: "Next letter" },
+    Opener { game: accused_at(rain_after_misses, 0), way: [], control: "See how it ends" },
+    Opener { game: at_practice(last, :dots), way: [], control: "See how it ends" },
     Opener { game: won, way: [], control: "New game" },
     Opener { game: won, way: ["New game"], control: "Cancel" },
   ]
@@ -145,7 +137,7 @@ fn expect_a_pause(tab: BrowserTab) {
 test "wherever a click brings up a button that makes a move, that spot is dead for a second" {
   set_time_limit(300s)
   (width, height, overlaps) = each((390, 700, 4), (1366, 730, 2))
-  tab = open_in(third_letter, width, height)
+  tab = open_in(rain_after_misses, width, height)
   tab.set_reduced_motion(true)
   var tried = 0
   for opener in every_opener() {
@@ -168,7 +160,7 @@ test "wherever a click brings up a button that makes a move, that spot is dead f
 
 test "so is a spot outside a dialog, where a click closes it" {
   set_time_limit(60s)
-  tab = open_in(third_letter, 1366, 730)
+  tab = open_in(rain_after_misses, 1366, 730)
   tab.set_reduced_motion(true)
   tab.click(postscript(2))
   button = tab.bounding_box("Accuse no. 3")
@@ -181,7 +173,7 @@ test "so is a spot outside a dialog, where a click closes it" {
 
 test "so is a spot on a line, where marking it brings up the Accuse bar" {
   set_time_limit(60s)
-  tab = open_in(third_letter, 390, 700)
+  tab = open_in(rain_after_misses, 390, 700)
   tab.set_reduced_motion(true)
   tab.scroll_by(css("h1"), 0, 400)
   tab.point_at(css("main"), 300, 400 + 660)
@@ -199,7 +191,7 @@ const spot_x = 244.0
 const spot_y = 672.0
 
 fn open_over_trace() -> BrowserTab {
-  tab = open_in(third_letter, 1366, 730)
+  tab = open_in(rain_after_misses, 1366, 730)
   tab.set_reduced_motion(true)
   click_at(tab, "Magnifying glass", spot_x, spot_y)
   tab

@@ -1,13 +1,12 @@
 import ./rivals { Neighbor }
+import ./helpers/games { at_practice }
 
 test "practice takes one habit from the forger's range to Silas's, and leaves the rest" (
   seed: Int,
   neighbor: Neighbor,
   habit: Habit,
 ) {
-  var game = Game(seed, neighbor)
-  game.accuse(game.letter()?.forged else panic("a game starts with a letter"))
-  game.teach(habit)
+  game = at_practice(Game(seed, neighbor), habit)
   (drill, rivals) = (Drill(game, habit), game.rivals())
 
   expect drill.model.count(mark => habit.shows_in(mark.letter)) >= 5

@@ -1,23 +1,18 @@
 import test_tabs { css }
-import ./game { Game }
 import ./habit { Habit }
 import ./helpers/clicks { accuse, open_game, postscript }
-import ./helpers/games { after_lessons, letter_of }
+import ./helpers/games { after_lessons, after_miss, finch_game, innocent_place, letter_of }
 import ./helpers/readings { hearts }
 
 with test_tabs
 
-const start = Game(11, :finch)
-
 test "a whole game can be won, with one mistake on the way" {
   set_time_limit(120s)
-  var game = copy start
-  tab = open_game(game)
+  tab = open_game(finch_game)
   accuse(tab, 0)
   tab.click("Next letter")
-  game.accuse(0)
-  game.move_on()
 
+  var game = after_miss(finch_game)
   for habit in Habit.all.reversed() {
     accuse(tab, letter_of(game).forged)
     tab.click(habit.title)
@@ -33,7 +28,7 @@ test "a whole game can be won, with one mistake on the way" {
 }
 
 test "a game without a mistake says so" {
-  tab = open_game(after_lessons(start, Habit.all))
+  tab = open_game(after_lessons(finch_game, Habit.all))
   expect tab.has_text(css(".summary"), "never once doubted Silas")
 }
 
@@ -43,20 +38,18 @@ test "a win says how many sheets of tracing paper it took" {
     (1, "You used 1 sheet of tracing paper."),
     (2, "You used 2 sheets of tracing paper."),
   )
-  var game = copy start
+  var game = copy finch_game
   for habit in Habit.all[..habits] { game.trace(habit) }
   expect open_game(after_lessons(game, Habit.all)).texts(css(".paper-used")) == [line]
 }
 
 test "three mistakes lose, and a new game starts afresh" {
-  var game = after_lessons(start, [:dots, :joins])
+  var game = after_lessons(finch_game, [:dots, :joins])
   tab = open_game(game)
   for way_on in ["Next letter", "Next letter", "See how it ends"] {
-    innocent = (letter_of(game).forged + 1) % 5
-    accuse(tab, innocent)
+    accuse(tab, innocent_place(game))
     tab.click(way_on)
-    game.accuse(innocent)
-    game.move_on()
+    game = after_miss(game)
   }
 
   expect tab.texts(css("#headline")) == ["Posy has closed her shutters."]
@@ -70,7 +63,7 @@ test "three mistakes lose, and a new game starts afresh" {
 }
 
 test "New game can be canceled, and otherwise drops the marked line with the game" {
-  tab = open_game(after_lessons(start, [:dots]))
+  tab = open_game(after_lessons(finch_game, [:dots]))
   tab.click(postscript(2))
   tab.click("New game")
   tab.press("escape")

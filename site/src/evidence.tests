@@ -1,5 +1,6 @@
 import random
 import ./game { Game }
+import ./helpers/games { after_lessons, letter_of }
 import ./helpers/smudges { wet_stocking }
 import ./rivals { Rivals }
 import ./wording { Wording, postscript_count }
@@ -43,11 +44,8 @@ test "there's always something to stack, and only the forger's unlearned habits 
   seed: Int,
   learned: Habit,
 ) {
-  var game = Game(seed, :vesper)
-  game.accuse(game.letter()?.forged else panic("a game starts with a letter"))
-  game.teach(learned)
-  game.move_on()
-  source = game.letter() else panic("one lesson doesn't end a game")
+  game = after_lessons(Game(seed, :vesper), [learned])
+  source = letter_of(game)
   own = game.rivals().neighbor.usual
 
   for place in 0..postscript_count {

@@ -1,28 +1,17 @@
 import ./evidence
-import ./helpers/games { letter_of }
+import ./helpers/games {
+  accused_at, after_lessons, after_miss, innocent_place, letter_of, stocking_game,
+}
 import ./helpers/smudges { smudged_words }
 import ./habit { Form }
 import ./hand { Mark, transcript }
 import ./lens
 
-fn catch_by(edit game: Game, habit: Habit) {
-  game.accuse(game.forged())
-  game.teach(habit)
-  game.move_on()
-}
-
-fn miss(edit game: Game) {
-  game.accuse((game.forged() + 1) % 5)
-  game.move_on()
-}
-
 test "six catches win, even after two misses" (seed: Int, neighbor: Neighbor) {
-  var game = Game(seed, neighbor)
-  miss(edit game)
-  miss(edit game)
+  var game = after_miss(after_miss(Game(seed, neighbor)))
   for habit in Habit.all {
     expect game.stage == :reading
-    catch_by(edit game, habit)
+    game = after_lessons(game, [habit])
   }
 
   expect (game.stage, game.is_won(), game.hearts(), game.round()) == (Stage.ended, true, 1, 8)
@@ -31,7 +20,7 @@ test "six catches win, even after two misses" (seed: Int, neighbor: Neighbor) {
 test "three misses lose, and teach the forger nothing" (seed: Int) {
   var game = Game(seed, :pruitt)
   for hearts_left in reverse 0..3 {
-    game.accuse((game.forged() + 1) % 5)
+    game.accuse(innocent_place(game))
     expect game.hearts() == hearts_left
     game.teach(:slant)
     game.move_on()
@@ -41,17 +30,13 @@ test "three misses lose, and teach the forger nothing" (seed: Int) {
 }
 
 test "a caught forger has to be told a new habit before the next letter comes" (seed: Int) {
-  var game = Game(seed, :pruitt)
-  catch_by(edit game, :dots)
-  catch_by(edit game, :dots)
+  game = after_lessons(Game(seed, :pruitt), [:dots, :dots])
   expect game.is_caught() and game.learned == [Habit.dots]
 }
 
 test "an accusation leaves the letter as it was" (seed: Int, place: Place) {
-  var game = Game(seed, :finch)
-  before = copy game
-  game.accuse(place)
-  expect game.letter() == before.letter()
+  game = Game(seed, :finch)
+  expect accused_at(game, place).letter() == game.letter()
 }
 
 // The average level of a habit, as someone who measured the page would find it.
@@ -74,7 +59,7 @@ test "both hands stay as they were in the first letter, through misses and lesso
         <= 6
     }
 
-    if lesson is some(habit) { catch_by(edit game, habit) } else { miss(edit game) }
+    game = if lesson is some(habit) { after_lessons(game, [habit]) } else { after_miss(game) }
     expect game.rivals() == first
   }
 }
@@ -92,9 +77,7 @@ test "a game has the hands of the neighbor who was chosen, and each seed has its
 }
 
 test "a game reads back as it was saved, and an impossible one is refused" {
-  var game = Game(7, :finch)
-  catch_by(edit game, :loops)
-  game.accuse(3)
+  game = accused_at(after_lessons(Game(7, :finch), [:loops]), 3)
   expect json.try_decode<Game>(json.encode(game)) == game
 
   all_six = `["slant","loops","joins","tails","crossbars","dots"]`
@@ -244,8 +227,7 @@ test "a save with tracings is accepted exactly when play can reach it" {
 }
 
 test "both sheets can go on one letter, and each refusal gives the first reason that applies" {
-  var game = Game(77, :vesper)
-  catch_by(edit game, :slant)
+  var game = after_lessons(stocking_game, [:slant])
   expect game.hindrance(:slant) == :copied and game.hindrance(:tails) is none
   for habit in [Habit.slant, :tails, :tails, :dots, :loops] { game.trace(habit) }
   expect game.traced == [Habit.tails, :dots] and game.sheets_left() == 0
@@ -254,7 +236,7 @@ test "both sheets can go on one letter, and each refusal gives the first reason 
 }
 
 test "a tracing ends at the accusation, and none can be made until the next letter" {
-  var game = Game(77, :vesper)
+  var game = copy stocking_game
   game.trace(:tails)
   game.accuse(0)
   game.trace(:dots)
@@ -302,10 +284,8 @@ test "neither a postscript's words nor its place make it likelier to be the forg
 test "the forgery's place in one letter says nothing of its place in the next" {
   var repeats = 0
   for seed in 0..2000 {
-    var game = Game(seed, :pruitt)
-    first = game.forged()
-    catch_by(edit game, :slant)
-    if game.forged() == first { repeats += 1 }
+    game = Game(seed, :pruitt)
+    if after_lessons(game, [:slant]).forged() == game.forged() { repeats += 1 }
   }
 
   expect 330 <= repeats <= 470

@@ -1,11 +1,10 @@
 import test_tabs { css }
-import ./game { Game }
 import ./helpers/clicks { open_game }
-import ./helpers/games { letter_of }
+import ./helpers/games { letter_of, skylight_game }
 
 test "a word's letters are set along its line, and the light falls on the right one"
     with test_tabs {
-  game = Game(11, :pruitt)
+  game = skylight_game
   tab = open_game(game)
   tab.click("Dots")
 

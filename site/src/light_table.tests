@@ -1,8 +1,7 @@
 import test_tabs { css }
 import ./evidence
-import ./game { Game }
 import ./helpers/clicks { accuse, open_game }
-import ./helpers/games { letter_of }
+import ./helpers/games { letter_of, skylight_game }
 
 // The number that follows `label` in an attribute, up to `unit`.
 fn number_after(attribute: Text?, label: Str, unit: Str) -> F64 {
@@ -11,7 +10,7 @@ fn number_after(attribute: Text?, label: Str, unit: Str) -> F64 {
 }
 
 test "a lifted letter takes off from its own place on the page" with test_tabs {
-  tab = open_game(Game(11, :pruitt))
+  tab = open_game(skylight_game)
   accuse(tab, 1)
   tab.click("Crossbars")
   expect tab.count(css(".questioned .flying")) == 3
@@ -28,7 +27,7 @@ test "a lifted letter takes off from its own place on the page" with test_tabs {
 }
 
 test "stacked joins are inked in full, and all start from one spot" with test_tabs {
-  game = Game(11, :pruitt)
+  game = skylight_game
   source = letter_of(game)
   tab = open_game(game)
   accuse(tab, 1)

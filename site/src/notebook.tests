@@ -1,25 +1,16 @@
 import test_tabs { BrowserTab, css }
-import ./game { Game }
 import ./helpers/clicks { accuse, open_game, switch_to }
-import ./helpers/games { after_lessons, letter_of }
+import ./helpers/games { after_lessons, innocent_place, letter_of, skylight_game }
 import ./helpers/readings { drawn_passage, paths_of }
 
 with test_tabs
-
-// The postscripts of this game's first letter are:
-//   1. P.S. your plum tart is still fighting me.
-//   2. P.S. the lilies are guilty of nothing. (forged)
-//   3. P.S. your singing frightens the cat.
-//   4. P.S. shut your blinds, it is getting late.
-//   5. P.S. a thirty night trial might be wise.
-const start = Game(11, :pruitt)
 
 fn lit_counts(tab: BrowserTab) -> List<Int> {
   List.filled_by(5, place => tab.count(css(".postscript:nth-of-type({place + 1}) .lit")))
 }
 
 test "picking a habit lights its letters in every line, and picking it again puts the light out" {
-  tab = open_game(start)
+  tab = open_game(skylight_game)
   expect lit_counts(tab) == [0, 0, 0, 0, 0]
   tab.click("Crossbars")
   expect lit_counts(tab) == [4, 3, 3, 5, 5]
@@ -31,7 +22,7 @@ test "picking a habit lights its letters in every line, and picking it again put
 }
 
 test "the light table opens on the habit being studied, and lights the letters that it lifted" {
-  tab = open_game(start)
+  tab = open_game(skylight_game)
   tab.click("Dots")
   accuse(tab, 3)
   expect tab.name_of(css("#piles")) == "Each i of no. 2, stacked on Silas’s"
@@ -43,32 +34,32 @@ test "the light table opens on the habit being studied, and lights the letters t
 }
 
 test "the cards are in Silas's usual hand, and say which habits have been copied" {
-  tab = open_game(after_lessons(start, [:tails, :slant]))
+  tab = open_game(after_lessons(skylight_game, [:tails, :slant]))
   expect tab.texts(css("#headline")) == ["Letter 3 has crossed the courtyard in the rain."]
   expect tab.has_text(css(".story"), "now copies 2 of Silas’s 6 habits")
   expect tab.texts(css(".copied .title")) == ["Slant", "Tails"]
   tab.click("Tails, copied")
   expect tab.texts(css(".hint")) == ["No use looking. Mrs. Pruitt has mastered the tails."]
 
-  usual = start.rivals().writer.usual
+  usual = skylight_game.rivals().writer.usual
   bell = "bell".bytes.map(letter => Mark { letter, form: usual })
   expect drawn_passage(tab, 7, bell) == paths_of(bell)
 }
 
 test "the light table exposes the difference even if the last card studied was a copied one" {
-  game = after_lessons(start, [:loops])
+  game = after_lessons(skylight_game, [:loops])
   forged = letter_of(game).forged
   tab = open_game(game)
   tab.click("Loops, copied")
-  accuse(tab, (forged + 1) % 5)
+  accuse(tab, innocent_place(game))
   expect tab.texts(css(".remark"))
     == ["No. {forged + 1} leans less to the right than Silas ever does."]
 }
 
 test "whichever card is studied, the light table opens on a habit that gives the forgery away" {
   set_time_limit(120s)
-  game = after_lessons(start, [:slant, :tails, :dots])
-  accused = (letter_of(game).forged + each(0, 1)) % 5
+  game = after_lessons(skylight_game, [:slant, :tails, :dots])
+  accused = if each(true, false) { letter_of(game).forged } else { innocent_place(game) }
   tab = open_game(game)
   for studied in Habit.all {
     switch_to(tab, game)

@@ -1,7 +1,8 @@
 import ./game { Game }
+import ./helpers/games { letter_of }
 
 test "every pile fits its frame, and its joins start from one spot" (seed: Int, habit: Habit) {
-  source = Game(seed, :pruitt).letter() else panic("a game starts with a letter")
+  source = letter_of(Game(seed, :pruitt))
   for stack in evidence.stacks(source, source.forged, habit) {
     specimens = (stack.genuine + stack.questioned).map(each => Specimen(source, each, habit))
     frame = Frame.around(specimens, 100, 120)

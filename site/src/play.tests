@@ -1,29 +1,23 @@
 import json
 import test_tabs { BrowserTab, css, open_tab }
 import ./helpers/clicks { open_game, postscript, switch_to }
-import ./helpers/games { after_lessons, after_miss, letter_of }
+import ./helpers/games {
+  accused_at, accused_rightly, accused_wrongly, after_lessons, after_miss, at_practice,
+  innocent_place, letter_of, skylight_game,
+}
 import ./helpers/readings { hearts, saved_game }
 
 with test_tabs
-
-// The first letter of this game has its forgery at no. 2.
-const opening = Game(11, :pruitt)
 
 // A tab that's frozen, or in the back/forward cache, doesn't hear of another tab's moves.
 fn play_elsewhere(tab: BrowserTab, game: Game) {
   tab.store(:local, "game", json.encode(game), is_heard: false)
 }
 
-fn accused_at(from: Game, place: Place) -> Game {
-  var game = copy from
-  game.accuse(place)
-  game
-}
-
 test "an accusation from a tab that has fallen behind doesn't land on a letter that it never showed" {
-  tab = open_game(opening)
+  tab = open_game(skylight_game)
   tab.click(postscript(1))
-  ahead = after_miss(opening)
+  ahead = after_miss(skylight_game)
   play_elsewhere(tab, ahead)
   tab.click("Accuse no. 2")
   expect saved_game(tab) == ahead
@@ -32,17 +26,16 @@ test "an accusation from a tab that has fallen behind doesn't land on a letter t
 }
 
 test "nor does such a tab name a habit for a later catch, or skip a verdict that it never showed" {
-  later = after_lessons(opening, [:dots])
-  forged = letter_of(later).forged
-  tab = open_game(accused_at(opening, 1))
-  play_elsewhere(tab, accused_at(later, forged))
+  later = after_lessons(skylight_game, [:dots])
+  tab = open_game(accused_at(skylight_game, 1))
+  play_elsewhere(tab, accused_rightly(later))
   tab.click("“It was the slant!”")
-  expect saved_game(tab) == accused_at(later, forged)
+  expect saved_game(tab) == accused_rightly(later)
 
-  switch_to(tab, accused_at(opening, 0))
-  play_elsewhere(tab, accused_at(later, (forged + 1) % 5))
+  switch_to(tab, accused_at(skylight_game, 0))
+  play_elsewhere(tab, accused_wrongly(later))
   tab.click("Next letter")
-  expect saved_game(tab) == accused_at(later, (forged + 1) % 5)
+  expect saved_game(tab) == accused_wrongly(later)
 }
 
 test "each first visit and each new game has a seed of its own, so the picks can't be learned" {
@@ -65,7 +58,7 @@ test "each first visit and each new game has a seed of its own, so the picks can
 }
 
 test "an old ending left open in a tab doesn't wipe out the game that's been played since" {
-  tab = open_game(after_lessons(opening, Habit.all))
+  tab = open_game(after_lessons(skylight_game, Habit.all))
   since = after_lessons(Game(5, :finch), [:slant, :loops, :joins, :tails])
   play_elsewhere(tab, since)
   tab.click("Play against Mrs. Pruitt")
@@ -75,11 +68,14 @@ test "an old ending left open in a tab doesn't wipe out the game that's been pla
 
 // One game for each screen that the page can show.
 fn every_screen() -> List<Game> {
-  var practicing = accused_at(opening, 1)
-  practicing.teach(:dots)
-  won = after_lessons(opening, Habit.all)
-  lost = after_miss(after_miss(after_miss(opening)))
-  [opening, accused_at(opening, 1), accused_at(opening, 0), practicing, won, lost]
+  [
+    skylight_game,
+    accused_at(skylight_game, 1),
+    accused_at(skylight_game, 0),
+    at_practice(skylight_game, :dots),
+    after_lessons(skylight_game, Habit.all),
+    after_miss(after_miss(after_miss(skylight_game))),
+  ]
 }
 
 // Another game at the same stage, so that the rules alone wouldn't refuse a move in it.
@@ -112,14 +108,14 @@ test "no button on any screen changes a saved game that its tab hasn't shown" {
 
 test "nor does any button in the New game dialog" {
   set_time_limit(120s)
-  tab = open_game(opening)
-  expect_no_button_moves(tab, opening, "dialog button", () => tab.click("New game"))
+  tab = open_game(skylight_game)
+  expect_no_button_moves(tab, skylight_game, "dialog button", () => tab.click("New game"))
 }
 
 test "nor do Trace, Accuse and Close in the glass" {
   set_time_limit(180s)
-  tab = open_game(opening)
-  expect_no_button_moves(tab, opening, "dialog footer button, dialog header button", () => {
+  tab = open_game(skylight_game)
+  expect_no_button_moves(tab, skylight_game, "dialog footer button, dialog header button", () => {
     tab.click(postscript(1))
     tab.click("Magnifying glass")
   })
@@ -146,8 +142,8 @@ test "from a first visit on, a reload or a second tab shows the game that's on t
   tab = open_tab("/")
   expect_kept(tab)
   for is_right in [true, false] {
-    forged = letter_of(saved_game(tab)).forged
-    clicks.accuse(tab, if is_right { forged } else { (forged + 1) % 5 })
+    game = saved_game(tab)
+    clicks.accuse(tab, if is_right { letter_of(game).forged } else { innocent_place(game) })
     expect_kept(tab)
     if is_right {
       tab.click("“It was the slant!”")

@@ -1,16 +1,13 @@
 import test_tabs { css }
 import ./drill { Drill }
-import ./game { Game }
 import ./helpers/clicks { accuse, open_game }
-import ./helpers/games { after_lessons, letter_of }
+import ./helpers/games { after_lessons, at_practice, letter_of, skylight_game }
 import ./helpers/readings { drawn_passage, paths_of }
 
 with test_tabs
 
-const start = Game(11, :pruitt)
-
 test "the forger learns the habit that's named, and the next forgery shows it" {
-  tab = open_game(start)
+  tab = open_game(skylight_game)
   accuse(tab, 1)
   tab.click("Loops")
   tab.click("“It was the loops!”")
@@ -19,7 +16,7 @@ test "the forger learns the habit that's named, and the next forgery shows it" {
   expect tab.is_visible("1 of 6 habits exposed")
 
   tab.click("Next letter")
-  forged = letter_of(after_lessons(start, [:loops])).forged
+  forged = letter_of(after_lessons(skylight_game, [:loops])).forged
   accuse(tab, forged)
   expect tab.texts(css(".remark"))
     == ["No. {forged + 1} leans less to the right than Silas ever does."]
@@ -29,7 +26,7 @@ test "the forger learns the habit that's named, and the next forgery shows it" {
 }
 
 test "the light table starts on a habit that's still to be learned" {
-  game = after_lessons(start, [:slant, :loops, :tails])
+  game = after_lessons(skylight_game, [:slant, :loops, :tails])
   tab = open_game(game)
   accuse(tab, letter_of(game).forged)
   expect tab.is_enabled("“It was the joins!”")
@@ -37,9 +34,7 @@ test "the light table starts on a habit that's still to be learned" {
 }
 
 test "the practice sheet shows the model and each attempt, and survives a reload" {
-  var game = copy start
-  game.accuse(1)
-  game.teach(:dots)
+  game = at_practice(skylight_game, :dots)
   drill = Drill(game, :dots)
   tab = open_game(game)
   expect drawn_passage(tab, 4, drill.model) == paths_of(drill.model)

@@ -1,16 +1,13 @@
 import test_tabs { BrowserTab, becomes_true, css, open_tab, wait }
 import ./game { Game }
 import ./helpers/clicks { accuse, open_game, postscript }
-import ./helpers/games { letter_of }
+import ./helpers/games { accused_wrongly, skylight_game }
 import ./helpers/readings { hearts }
 
 with test_tabs
 
-// The first letter of this game has its forgery at no. 2.
-const start = Game(11, :pruitt)
-
 test "nobody can be accused until a line is marked, and the mark can be moved" {
-  tab = open_game(start)
+  tab = open_game(skylight_game)
   expect tab.is_disabled("Accuse")
   tab.click(postscript(0))
   tab.click(postscript(3))
@@ -19,7 +16,7 @@ test "nobody can be accused until a line is marked, and the mark can be moved" {
 }
 
 test "before an accusation, every postscript is dressed alike" {
-  tab = open_game(start)
+  tab = open_game(skylight_game)
   for nth in 1..=5 {
     expect tab.attribute(css(".postscript:nth-of-type({nth})"), "class")
       == tab.attribute(css(".postscript:nth-of-type(2)"), "class")
@@ -29,7 +26,7 @@ test "before an accusation, every postscript is dressed alike" {
 }
 
 test "a true accusation stamps the forgery and costs nothing" {
-  tab = open_game(start)
+  tab = open_game(skylight_game)
   accuse(tab, 1)
   expect tab.texts(css("#headline")) == ["Caught! No. 2 is Mrs. Pruitt’s."]
   expect tab.texts(css(".stamp")) == ["Forged"] and tab.is_visible(css(".forged:nth-of-type(2)"))
@@ -38,7 +35,7 @@ test "a true accusation stamps the forgery and costs nothing" {
 }
 
 test "a false accusation costs one heart, shows the real forgery, and leads to a fresh letter" {
-  tab = open_game(start)
+  tab = open_game(skylight_game)
   note = tab.name_of(css(".note .passage"))
   accuse(tab, 4)
   expect tab.texts(css("#headline")) == ["Oh dear. Silas wrote no. 5."]
@@ -53,7 +50,7 @@ test "a false accusation costs one heart, shows the real forgery, and leads to a
 }
 
 test "the keyboard can mark a line and accuse it" {
-  tab = open_game(start)
+  tab = open_game(skylight_game)
   tab.press_in(postscript(0), "space")
   tab.press("down")
   tab.press("enter")
@@ -69,7 +66,7 @@ test "a reload doesn't take back an accusation, even the first of a first visit"
 }
 
 test "a mark is dropped when another tab moves the game on" {
-  tab = open_game(start)
+  tab = open_game(skylight_game)
   other = open_tab("/")
   tab.click(postscript(2))
   accuse(other, 0)
@@ -78,7 +75,7 @@ test "a mark is dropped when another tab moves the game on" {
 }
 
 test "the game goes on when the browser can't save it" {
-  tab = open_game(start)
+  tab = open_game(skylight_game)
   tab.set_storage_full(true)
   accuse(tab, 0)
   tab.click("Next letter")
@@ -86,7 +83,7 @@ test "the game goes on when the browser can't save it" {
 }
 
 test "a new game can be started when the browser can't save it" {
-  tab = open_game(start)
+  tab = open_game(skylight_game)
   tab.set_storage_full(true)
   accuse(tab, 0)
   tab.click("New game")
@@ -105,9 +102,7 @@ test "the Forged stamp doesn't hide the end of a line that fills the paper" {
 
 test "no stamp covers a word of any line, on any size of screen" {
   set_time_limit(120s)
-  var game = Game(each(0..6), :pruitt)
-  game.accuse((letter_of(game).forged + 1) % 5)
-  tab = open_game(game)
+  tab = open_game(accused_wrongly(Game(each(0..6), :pruitt)))
   tab.set_reduced_motion(true)
   for width in [320, 390, 600, 1024, 1366] {
     tab.resize(width, 768)
@@ -126,7 +121,7 @@ fn is_in_sight(tab: BrowserTab, place: Int) -> Bool {
 
 test "in a small window, the Accuse bar doesn't hide the last line when the keys go down to it" {
   set_time_limit(60s)
-  tab = open_game(start)
+  tab = open_game(skylight_game)
   tab.resize(390, 700)
   tab.press_in(postscript(0), "space")
   for _ in 0..4 { tab.press("down") }
@@ -137,7 +132,7 @@ test "in a small window, the Accuse bar doesn't hide the last line when the keys
 test "each line that the keys mark is in sight, going down or up, in any window" {
   set_time_limit(120s)
   (width, height) = each((320, 568), (390, 700), (683, 384), (1366, 500))
-  tab = open_game(start)
+  tab = open_game(skylight_game)
   tab.resize(width, height)
   tab.press_in(postscript(0), "space")
   for (key, places) in [("down", [1, 2, 3, 4, 0]), ("up", [4, 3, 2, 1, 0])] {

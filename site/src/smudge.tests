@@ -7,15 +7,13 @@ import ./helpers/clicks {
   accuse, accuse_from_glass, choose_character, choose_habit, open_game, open_glass, pane_of,
   postscript, trace_habit,
 }
-import ./helpers/games { after_lessons, after_miss, letter_of, stocking_game }
+import ./helpers/games { letter_of, rain_after_lessons, rain_after_misses }
 import ./helpers/readings { drawn_passage, glass_state, hearts, pane_counts, paths_of, sheets }
 import ./script
 
 with test_tabs
 
-// No. 3 is forged. The rain smudges "have" in the note, and "getting" in no. 5.
-fn third_letter() -> Game { after_lessons(stocking_game, [:slant, :loops]) }
-
+// The two words that the rain smudges.
 const have = "#word-5-59"
 const getting = "#word-4-29"
 
@@ -43,7 +41,7 @@ fn expect_all_words(tab: BrowserTab) {
 
 test "a rainy letter has two smudges, and is still drawn and read aloud in full" {
   set_time_limit(60s)
-  (tab, letter) = (open_game(third_letter()), letter_of(third_letter()))
+  (tab, letter) = (open_game(rain_after_lessons), letter_of(rain_after_lessons))
   expect_smudges(tab)
   expect_all_words(tab)
   for number in 0..6 {
@@ -54,7 +52,7 @@ test "a rainy letter has two smudges, and is still drawn and read aloud in full"
 
 test "the smudges stay put through a reload, a second tab, a tracing and an accusation" {
   set_time_limit(60s)
-  tab = open_game(third_letter())
+  tab = open_game(rain_after_lessons)
   tab.reload()
   expect_smudges(tab)
   other = open_tab("/")
@@ -72,7 +70,7 @@ test "the smudges stay put through a reload, a second tab, a tracing and an accu
 
 test "each card lights all that it would on a dry letter, but for the smudged words" {
   set_time_limit(60s)
-  tab = open_game(third_letter())
+  tab = open_game(rain_after_lessons)
   for habit in Habit.all {
     tab.click(css(".cards button", showing: habit.title))
     expect tab.count(css(".smudged .lit")) == 0
@@ -86,7 +84,7 @@ test "each card lights all that it would on a dry letter, but for the smudged wo
 
 test "the glass and a tracing pass over the smudged words" {
   set_time_limit(60s)
-  tab = open_glass(third_letter())
+  tab = open_glass(rain_after_lessons)
   trace_habit(tab, :crossbars)
   expect pane_counts(tab, ".use") == [2, 2, 2, 2, 2, 2]
   expect pane_counts(tab, ".tracing > g") == [0, 16, 16, 16, 16, 16]
@@ -100,14 +98,14 @@ test "the glass and a tracing pass over the smudged words" {
 
 test "a tracing leaves out the note's smudged word" {
   // The note has five h's, and one is in "have".
-  tab = open_glass(after_miss(after_miss(stocking_game)))
+  tab = open_glass(rain_after_misses)
   trace_habit(tab, :loops)
   choose_character(tab, 'h')
   expect tab.count(css("{pane_of(4)} .tracing > g")) == 4
 }
 
 test "the light table stacks and lights nothing from a smudged word" {
-  tab = open_game(third_letter())
+  tab = open_game(rain_after_lessons)
   accuse(tab, 2)
   expect tab.texts(css("#headline")) == ["Caught! No. 3 is Madame Vesper’s."]
 
@@ -118,7 +116,7 @@ test "the light table stacks and lights nothing from a smudged word" {
 }
 
 test "a line is marked by a press on its smudge, and accused as any other is" {
-  tab = open_game(third_letter())
+  tab = open_game(rain_after_lessons)
   (line, word) = (tab.bounding_box(postscript(4)), tab.bounding_box(css(getting)))
   tab.point_at(postscript(4), word.x - line.x + 20, word.y - line.y + 20)
   tab.pointer_down()
@@ -146,7 +144,7 @@ test "an old save opens with its smudges, which keep to their own room in either
 
   // Each is as wide as its dry word would be, and has its box to itself.
   (letter, others) =
-    (letter_of(third_letter()), tab.bounding_boxes(css(".paper svg:not(.smudged)")))
+    (letter_of(rain_after_lessons), tab.bounding_boxes(css(".paper svg:not(.smudged)")))
   for (word, marks) in [(have, letter.note[59..63]), (getting, letter.postscripts[4][29..36])] {
     dry = script.paragraphs(marks.map(mark => hand.Mark { ..mark, is_smudged: false }))[0][0]
     box = tab.bounding_box(css(word))

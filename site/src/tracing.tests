@@ -5,7 +5,7 @@ import ./helpers/clicks {
   accuse, accuse_from_glass, choose_character, choose_habit, open_game, open_glass, pane_of,
   switch_to, trace_habit,
 }
-import ./helpers/games { after_lessons, after_miss, letter_of, stocking_game }
+import ./helpers/games { after_lessons, after_miss, innocent_place, letter_of, stocking_game }
 import ./helpers/readings { drawn_passage, glass_state, hearts, pane_counts, paths_of, sheets }
 
 with test_tabs
@@ -136,7 +136,7 @@ test "a save from before tracing paper has both sheets, and a lost game says how
 
   var game = copy stocking_game
   for way_on in ["Next letter", "Next letter", "See how it ends"] {
-    accuse(tab, (letter_of(game).forged + 1) % 5)
+    accuse(tab, innocent_place(game))
     tab.click(way_on)
     game = after_miss(game)
   }

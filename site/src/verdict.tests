@@ -3,14 +3,11 @@ import ./evidence { Finding }
 import ./game { Game }
 import ./hand { Mark }
 import ./helpers/clicks { accuse, open_game }
-import ./helpers/games { after_lessons, after_miss, letter_of }
+import ./helpers/games { after_lessons, after_miss, letter_of, skylight_game }
 import ./helpers/readings { drawn_passage, paths_of }
 import ./rivals { Neighbor }
 
 with test_tabs
-
-// No. 2 is forged, and reads "P.S. the lilies are guilty of nothing."
-const start = Game(11, :pruitt)
 
 fn attributes(tab: BrowserTab, parent: Str, child: Str, name: Str) -> List<Text> {
   var found = List<Text>()
@@ -33,8 +30,8 @@ fn drawings(marks: [Mark], letter: u8) -> List<Text> {
 }
 
 test "the stacked letters are the very ones on the page" {
-  source = letter_of(start)
-  tab = open_game(start)
+  source = letter_of(skylight_game)
+  tab = open_game(skylight_game)
   accuse(tab, 1)
   tab.click("Loops")
   expect tab.texts(css("#piles text")) == ["Silas × 13", "No. 2 × 3", "stacked"]
@@ -48,11 +45,11 @@ test "the stacked letters are the very ones on the page" {
 }
 
 test "the gauge and its figures give Silas's range and the forgery's measures" {
-  source = letter_of(start)
+  source = letter_of(skylight_game)
   levels = source.postscripts[1].filter(mark => mark.letter == 'l').map(mark => mark.form.loops)
   expect (source.writer.usual.loops, levels) == (32, [66, 66, 70])
 
-  tab = open_game(start)
+  tab = open_game(skylight_game)
   accuse(tab, 1)
   tab.click("Loops")
 
@@ -66,7 +63,7 @@ test "the gauge and its figures give Silas's range and the forgery's measures" {
 }
 
 test "another of the line's letters can be stacked, until the habit changes" {
-  tab = open_game(start)
+  tab = open_game(skylight_game)
   accuse(tab, 1)
   tab.click("Loops")
   expect tab.texts(css(".choices button")) == ["l", "h", "f"]
@@ -78,7 +75,7 @@ test "another of the line's letters can be stacked, until the habit changes" {
 }
 
 test "after a mistake, both the forgery and the innocent line can be examined" {
-  tab = open_game(start)
+  tab = open_game(skylight_game)
   accuse(tab, 3)
   tab.click("Loops")
   tab.click("Stack each f")
