@@ -4,7 +4,7 @@ import itertools
 import unittest
 
 from chromium import RAINY, BrowserTest, commonest, distance
-from screens import GLASS, SCREENS, open_screen, pane, postscript
+from screens import GLASS, SCREENS, open_screen, pane_of, postscript
 
 THEMES = ["dark", "light"]
 
@@ -89,7 +89,7 @@ class ForcedColors(BrowserTest):
                 picture = self.tab.picture()
                 self.expect_blurs(picture)
                 self.expect_clear(picture, ".paper svg:not(.smudged)")
-                self.expect_marked_alone(".postscript", 1, postscript(2))
+                self.expect_marked_alone(".postscript", 1, postscript(1))
 
     def test_the_letter_can_be_read_with_automatic_dark_mode_as_well(self):
         for theme in THEMES:
@@ -105,11 +105,11 @@ class ForcedColors(BrowserTest):
                 self.tab.open(RAINY, scheme=theme, is_forced=True, is_still=True)
                 self.tab.press(GLASS)
                 self.tab.press(".trace")
-                self.expect_marked_alone("dialog .pane", 3, f"{pane(3)} input")
+                self.expect_marked_alone("dialog .pane", 3, f"{pane_of(2)} input")
                 picture = self.tab.picture()
                 self.expect_opaque_dialog(picture)
                 self.expect_clear(picture, ".use")
-                self.expect_colors(picture, f"{pane(3)} .use", [navy, orange])
+                self.expect_colors(picture, f"{pane_of(2)} .use", [navy, orange])
 
                 self.tab.press("dialog .accuse")
                 self.tab.press("[role=tab]:nth-child(2)")

@@ -35,7 +35,7 @@ class Phone(BrowserTest):
         self.assertEqual(self.tab.run("[...widths]"), [self.tab.width])
 
     def test_the_verdict_keeps_to_the_width_of_the_phone(self):
-        for size, accused in itertools.product([PHONE, (360, 640)], [3, 1]):
+        for size, accused in itertools.product([PHONE, (360, 640)], [2, 0]):
             with self.subTest(size=size, accused=accused):
                 self.tab.open(RAINY, size)
                 self.watch_width()
@@ -85,8 +85,8 @@ class Phone(BrowserTest):
         for scale in 1, 1.2:
             with self.subTest(scale=scale):
                 self.tab.open(RAINY, PHONE)
-                self.tab.press(postscript(3))
-                self.tab.reveal(postscript(3))
+                self.tab.press(postscript(2))
+                self.tab.reveal(postscript(2))
                 self.tab.call("Emulation.setPageScaleFactor", pageScaleFactor=scale)
                 self.tab.reveal(".primary")
                 x, y = self.tab.boxes(".primary")[0].middle()

@@ -40,10 +40,10 @@ class Rest(BrowserTest):
     def test_a_rainy_letter_comes_to_rest(self):
         self.expect_rest([])
 
-    def test_so_does_one_under_the_glass(self):
+    def test_a_rainy_letter_comes_to_rest_under_the_glass(self):
         self.expect_rest([GLASS])
 
-    def test_with_reduced_motion_it_is_still_from_the_start(self):
+    def test_with_reduced_motion_the_rain_is_still_from_the_start(self):
         self.tab.open(RAINY, is_still=True)
         self.assertFalse(self.is_rain_falling())
         self.expect_rain_in_sight()

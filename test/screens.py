@@ -6,12 +6,13 @@ HABITS = ["slant", "loops", "joins", "tails", "crossbars", "dots"]
 GLASS = "button[aria-haspopup]"
 
 
-def postscript(number):
-    return f".postscript:nth-of-type({number}) input"
+# A postscript's place counts from 0, as it does in the page's code and its tests.
+def postscript(place):
+    return f".postscript:nth-of-type({place + 1}) input"
 
 
-def pane(number):
-    return f"dialog .pane:nth-child({number + 1})"
+def pane_of(place):
+    return f"dialog .pane:nth-child({place + 2})"
 
 
 # Each has a save, and the controls that lead to it from there.
@@ -19,12 +20,12 @@ SCREENS = {
     "letter": (DRY, []),
     "studied letter": (
         {**RAINY, "learned": ["slant"], "misses": 1},
-        [".cards button:nth-child(2)", postscript(2)],
+        [".cards button:nth-child(2)", postscript(1)],
     ),
     "glass": (RAINY, [GLASS]),
-    "tracing": (RAINY, [GLASS, ".trace", f"{pane(3)} input"]),
-    "catch": (RAINY, [postscript(3), ".desk .primary"]),
-    "mistake": (RAINY, [postscript(1), ".desk .primary", ".choices > :last-child > :last-child"]),
+    "tracing": (RAINY, [GLASS, ".trace", f"{pane_of(2)} input"]),
+    "catch": (RAINY, [postscript(2), ".desk .primary"]),
+    "mistake": (RAINY, [postscript(0), ".desk .primary", ".choices > :last-child > :last-child"]),
     "practice": ({**DRY, "learned": ["dots"], "stage": {"practicing": "dots"}}, []),
     "win": ({**DRY, "learned": HABITS, "stage": "ended"}, []),
     "loss": ({**DRY, "misses": 3, "stage": "ended"}, []),

@@ -298,7 +298,7 @@ test "marking a line and studying a habit tell nothing of where a letter is forg
   })
 }
 
-test "nor does the last letter give itself away, with one heart and one habit left" {
+test "the last letter doesn't give its forgery away, with one heart and one habit left" {
   set_time_limit(180s)
   expect_no_giveaway(Scene {
     neighbor: :vesper,
@@ -309,7 +309,7 @@ test "nor does the last letter give itself away, with one heart and one habit le
   })
 }
 
-test "nor does the glass" {
+test "the glass tells nothing of where a letter is forged" {
   set_time_limit(240s)
   expect_no_giveaway(Scene {
     neighbor: :pruitt,
@@ -321,7 +321,7 @@ test "nor does the glass" {
   })
 }
 
-test "nor does a tracing of a rainy letter, with a pane marked" {
+test "a tracing of a rainy letter, with a pane marked, tells nothing of where it's forged" {
   set_time_limit(240s)
   expect_no_giveaway(Scene {
     neighbor: :vesper,

@@ -77,7 +77,7 @@ test "a slow double click on the way to the ending starts no game" {
   expect tab.is_visible("Madame Vesper confesses.") and saved_game(tab).seed == 77
 }
 
-test "a second click that's far from the first does start one" {
+test "a second click that's far from the first starts a game from the ending" {
   set_time_limit(60s)
   tab = open_last_lesson()
   tab.click("See how it ends")
@@ -158,7 +158,7 @@ test "wherever a click brings up a button that makes a move, that spot is dead f
   expect tried >= overlaps
 }
 
-test "so is a spot outside a dialog, where a click closes it" {
+test "a spot outside a dialog is dead for a second after a click there closes it" {
   set_time_limit(60s)
   tab = open_in(rain_after_misses, 1366, 730)
   tab.set_reduced_motion(true)
@@ -171,7 +171,7 @@ test "so is a spot outside a dialog, where a click closes it" {
   expect_a_pause(tab)
 }
 
-test "so is a spot on a line, where marking it brings up the Accuse bar" {
+test "a spot on a line is dead for a second after marking it brings up the Accuse bar" {
   set_time_limit(60s)
   tab = open_in(rain_after_misses, 390, 700)
   tab.set_reduced_motion(true)

@@ -43,7 +43,7 @@ test "no ink leaves its pane, even in the most extreme hands" {
   }
 }
 
-test "nor does it in a hand between those" (levels: [u8; 6], habit: Habit) {
+test "no ink leaves its pane in a hand between the extremes" (levels: [u8; 6], habit: Habit) {
   form = Form.of(each => Int(levels[Int(each)]) % 101)
   expect offerable(habit).all(letter => is_inside(Mark { letter, form }, habit, low_entry))
 }

@@ -25,7 +25,7 @@ test "an accusation from a tab that has fallen behind doesn't land on a letter t
   expect tab.is_disabled("Accuse") and hearts(tab) == "2 of 3 hearts left"
 }
 
-test "nor does such a tab name a habit for a later catch, or skip a verdict that it never showed" {
+test "a tab that has fallen behind names no habit for a later catch, and skips no later verdict" {
   later = after_lessons(skylight_game, [:dots])
   tab = open_game(accused_at(skylight_game, 1))
   play_elsewhere(tab, accused_rightly(later))
@@ -106,13 +106,13 @@ test "no button on any screen changes a saved game that its tab hasn't shown" {
   })
 }
 
-test "nor does any button in the New game dialog" {
+test "no button in the New game dialog changes a saved game that its tab hasn't shown" {
   set_time_limit(120s)
   tab = open_game(skylight_game)
   expect_no_button_moves(tab, skylight_game, "dialog button", () => tab.click("New game"))
 }
 
-test "nor do Trace, Accuse and Close in the glass" {
+test "Trace, Accuse and Close in the glass don't change a saved game that their tab hasn't shown" {
   set_time_limit(180s)
   tab = open_game(skylight_game)
   expect_no_button_moves(tab, skylight_game, "dialog footer button, dialog header button", () => {
