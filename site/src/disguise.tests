@@ -197,7 +197,16 @@ fn expect_plain_glass(tab: BrowserTab, letter: Letter, habit: Habit, is_traced: 
   expect tab.count(css(".characters *")) == 2 * offered.size
 
   // The rarest character is the likeliest to leave some panes empty.
-  character = offered[offered.size - 1]
+  expect_plain_panes(tab, letter, habit, offered[offered.size - 1], is_traced)
+}
+
+fn expect_plain_panes(
+  tab: BrowserTab,
+  letter: Letter,
+  habit: Habit,
+  character: u8,
+  is_traced: Bool,
+) {
   choose_character(tab, character)
   for place, marks in letter.postscripts {
     pane = describe_pane(letter, place, habit, character, is_traced)
@@ -241,6 +250,9 @@ fn Scene.game(self, forged: Int) -> Game {
   }
 }
 
+// The habit that the glass opens on.
+fn Scene.habit(self, game: Game) -> Habit { @studied else game.unlearned()[0] }
+
 fn Scene.stage(self, tab: BrowserTab, game: Game) {
   switch_to(tab, game)
   if @studied is some(habit) { tab.click(habit.title) }
@@ -271,7 +283,7 @@ fn expect_no_giveaway(scene: Scene) {
     }
 
     if scene.is_magnified {
-      expect_plain_glass(tab, letter, scene.studied else game.unlearned()[0], scene.is_traced)
+      expect_plain_glass(tab, letter, scene.habit(game), scene.is_traced)
     }
   }
 }
@@ -332,4 +344,32 @@ test "a tracing of a rainy letter, with a pane marked, tells nothing of where it
     is_magnified: true,
     is_traced: true,
   })
+}
+
+test "on each habit, traced or not, the glass sets the forgery apart by nothing but its strokes" {
+  set_time_limit(300s)
+  scene = Scene {
+    neighbor: :vesper,
+    lessons: [],
+    misses: 0,
+    suspect: none,
+    studied: each(Habit.all),
+    is_magnified: true,
+    is_traced: each(false, true),
+  }
+
+  (game, other) = (scene.game(4), scene.game(1))
+  (letter, habit) = (letter_of(game), scene.habit(game))
+  tab = open_game(game)
+  scene.stage(tab, game)
+  for character in lens.characters(letter, habit) {
+    expect_plain_panes(tab, letter, habit, character, scene.is_traced)
+  }
+
+  // All that's around the drawings is the same when another line is forged.
+  (glass, text) = (describe(tab, "dialog", attributes), text_around(tab, letter))
+  scene.stage(tab, other)
+  expect glass.filter(selector => not is_there(tab, selector)) == []
+  expect tab.count(css("dialog, dialog :not({drawings} *)")) == glass.size
+  expect text_around(tab, letter_of(other)) == text
 }
