@@ -1,7 +1,8 @@
 import test_tabs { BrowserTab, css, open_tab }
 import ./game { Game }
+import ./habit { Habit }
 import ./helpers/clicks { accuse, open_game, postscript }
-import ./helpers/games { letter_of, skylight_game }
+import ./helpers/games { after_lessons, at_practice, letter_of, skylight_game, stocking_game }
 import ./helpers/readings { drawn_passage, paths_of }
 
 with test_tabs
@@ -21,6 +22,28 @@ test "each passage is drawn from its own marks, and can be read aloud" {
   }
 
   expect tab.name_of(css(".note .passage")).ends_with(", Silas")
+}
+
+// The ids of an element and of all that's inside it.
+fn ids_in(tab: BrowserTab, selector: Str) -> List<Text> {
+  var ids = List<Text>(), nth = 0
+  if tab.attribute(css(selector), "id") is some(id) { ids.push(id) }
+  wanted = ":is([id], :has([id]))"
+  for _ in 0..tab.count(css("{selector} > {wanted}")) {
+    nth += 1
+    while tab.count(css("{selector} > :nth-child({nth}){wanted}")) == 0 { nth += 1 }
+    ids.append(ids_in(tab, "{selector} > :nth-child({nth})"))
+  }
+
+  ids
+}
+
+test "on a letter with its cards, the practice sheet and an ending, no two elements share an id" {
+  set_time_limit(120s)
+  won = after_lessons(stocking_game, Habit.all)
+  tab = open_game(each(stocking_game, at_practice(stocking_game, :dots), won))
+  ids = ids_in(tab, "main")
+  expect ids.has("headline") and Set.of(ids).size == tab.count(css("[id]"))
 }
 
 test "on a phone nothing sticks out, and each step brings what's next into view" {

@@ -15,6 +15,19 @@ test "the courtyard follows the game" with test_tabs {
   expect tab.count(css(".courtyard .lit")) == 1 and tab.count(css(".envelope")) == 0
 }
 
+test "the neighbor curses when caught, and laughs when Silas is accused" with test_tabs {
+  (place, outburst, caption) = each(
+    (4, "Drat!", "The neighbor is caught at the window, pen in hand."),
+    (0, "Hee hee", "The neighbor is laughing behind the shutters."),
+  )
+  tab = open_game(stocking_game)
+  tab.resize(1366, 900)
+  expect tab.count(css(".outburst")) == 0
+  accuse(tab, place)
+  expect tab.texts(css(".outburst text")) == [outburst]
+  expect tab.name_of(css(".courtyard")) == caption
+}
+
 fn expect_weather(tab: BrowserTab, is_rainy: Bool) {
   expect tab.count(css(".rain")) == (if is_rainy { 1 } else { 0 })
   expect tab.count(css(".moon")) == (if is_rainy { 0 } else { 1 })

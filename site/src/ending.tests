@@ -1,6 +1,6 @@
 import test_tabs { css }
 import ./habit { Habit }
-import ./helpers/clicks { accuse, open_game, postscript }
+import ./helpers/clicks { accuse, open_game, open_save, postscript }
 import ./helpers/games { after_lessons, after_miss, finch_game, innocent_place, letter_of }
 import ./helpers/readings { hearts }
 
@@ -30,6 +30,25 @@ test "a whole game can be won, with one mistake on the way" {
 test "a game without a mistake says so" {
   tab = open_game(after_lessons(finch_game, Habit.all))
   expect tab.has_text(css(".summary"), "never once doubted Silas")
+}
+
+test "a win forgives two mistakes, hangs out nine hearts and ends in the neighbor's own words" {
+  tab = open_save(
+    `{"seed":77,"neighbor":"vesper","misses":2,"stage":"ended",`
+      + `"learned":["slant","loops","joins","tails","crossbars","dots"]}`
+  )
+  expect tab.texts(css(".summary"))
+    == ["You exposed every habit, with 2 wrong accusations. Silas forgives you."]
+  expect tab.count(css(".courtyard .heart")) == 9
+  expect tab.name_of(css(".last-word .passage")) == "P.S. this is how I used to write."
+}
+
+test "a loss closes Posy's shutters, hangs out no heart and ends in Silas's last note" {
+  tab = open_save(`{"seed":77,"neighbor":"vesper","learned":[],"misses":3,"stage":"ended"}`)
+  expect tab.count(css(".courtyard .heart")) == 0
+  expect tab.name_of(css(".courtyard")) == "Posy’s shutters are closed."
+  expect tab.name_of(css(".note .passage")).ends_with("Still yours, Silas")
+  expect tab.name_of(css(".last-word .passage")) == "P.S. do not trouble to reply."
 }
 
 test "a win says how many sheets of tracing paper it took" {

@@ -104,3 +104,19 @@ test "the keyboard can open the glass, choose in it, leave it and accuse from it
   tab.press("enter")
   expect tab.texts(css("#headline")) == ["Caught! No. 5 is Madame Vesper’s."]
 }
+
+test "the glass keeps its habit and character while it's closed, until the card is put down" {
+  tab = open_glass(stocking_game)
+  choose_habit(tab, :loops)
+  choose_character(tab, 'k')
+  tab.click("Close")
+  tab.click("Magnifying glass")
+  expect glass_state(tab) == "Loops: bfhlk, on k"
+
+  tab.click("Close")
+  tab.click("Loops")
+  expect tab.texts(css(".hint"))
+    == ["These are Silas’s habits. Pick one to light it up in the letter."]
+  tab.click("Magnifying glass")
+  expect glass_state(tab) == "Slant: tbdhlk, on t"
+}

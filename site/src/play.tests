@@ -1,10 +1,7 @@
 import json
 import test_tabs { BrowserTab, css, open_tab }
-import ./helpers/clicks { open_game, postscript, switch_to }
-import ./helpers/games {
-  accused_at, accused_rightly, accused_wrongly, after_lessons, after_miss, at_practice,
-  innocent_place, letter_of, skylight_game,
-}
+import ./helpers/clicks { open_game, open_save, postscript, switch_to }
+import ./helpers/games { accused_at, accused_rightly, accused_wrongly, after_lessons, after_miss, at_practice, innocent_place, letter_of, skylight_game }
 import ./helpers/readings { hearts, saved_game }
 
 with test_tabs
@@ -160,8 +157,6 @@ test "from a first visit on, a reload or a second tab shows the game that's on t
 }
 
 test "just opening the page doesn't replace a save that it can't read" {
-  tab = open_tab("/")
-  tab.store(:local, "game", "from a newer page")
-  tab.reload()
+  tab = open_save("from a newer page")
   expect tab.is_disabled("Accuse") and tab.stored(:local, "game") == "from a newer page"
 }

@@ -1,6 +1,6 @@
-import test_tabs { css }
+import test_tabs { BrowserTab, css }
 import ./drill { Drill }
-import ./helpers/clicks { accuse, open_game }
+import ./helpers/clicks { accuse, open_game, open_save }
 import ./helpers/games { after_lessons, at_practice, letter_of, skylight_game }
 import ./helpers/readings { drawn_passage, paths_of }
 
@@ -39,4 +39,34 @@ test "the practice sheet shows the model and each attempt, and survives a reload
   tab = open_game(game)
   expect drawn_passage(tab, 4, drill.model) == paths_of(drill.model)
   for i, marks in drill.attempts { expect drawn_passage(tab, i, marks) == paths_of(marks) }
+}
+
+fn open_practice(learned: Str) -> BrowserTab {
+  open_save(
+    `{"seed":77,"neighbor":"vesper","stage":{"practicing":"dots"},"learned":` + learned + "}"
+  )
+}
+
+test "the model and each attempt have a caption over the habit's phrase" {
+  tab = open_practice(`["slant","loops","joins","tails","dots"]`)
+  expect tab.texts(css("figure > figcaption:first-child")) == [
+    "Silas’s dots, from a scrap in the gutter",
+    "Nine o’clock",
+    "Midnight",
+    "Three o’clock",
+    "Dawn",
+  ]
+  for nth in 1..=5 {
+    expect tab.name_of(css("figure:nth-child({nth}) .passage")) == "insist it is in his ink"
+  }
+}
+
+test "the lesson names the one habit that's left, or says that none is" {
+  tab = open_practice(`["slant","loops","joins","tails","dots"]`)
+  expect tab.texts(css(".left, .left + button"))
+    == ["That leaves 1 habit to watch: crossbars.", "Next letter"]
+
+  last = open_practice(`["slant","loops","joins","tails","crossbars","dots"]`)
+  expect last.texts(css(".left, .left + button"))
+    == ["That was the last habit that could give the game away.", "See how it ends"]
 }

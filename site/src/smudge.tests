@@ -4,8 +4,8 @@ import ./game { Game }
 import ./habit { Habit }
 import ./hand
 import ./helpers/clicks {
-  accuse, accuse_from_glass, choose_character, choose_habit, open_game, open_glass, pane_of,
-  postscript, trace_habit,
+  accuse, accuse_from_glass, choose_character, choose_habit, open_game, open_glass, open_save,
+  pane_of, postscript, trace_habit,
 }
 import ./helpers/games { letter_of, rain_after_lessons, rain_after_misses }
 import ./helpers/readings { drawn_passage, glass_state, hearts, pane_counts, paths_of, sheets }
@@ -130,10 +130,7 @@ test "a line is marked by a press on its smudge, and accused as any other is" {
 test "an old save opens with its smudges, which keep to their own room in either window" {
   set_time_limit(60s)
   (width, height) = each((390, 700), (1366, 768))
-  tab = open_tab("/")
-  old_save = `{"seed":77,"neighbor":"vesper","learned":[],"misses":2,"stage":"reading"}`
-  tab.store(:local, "game", old_save)
-  tab.reload()
+  tab = open_save(`{"seed":77,"neighbor":"vesper","learned":[],"misses":2,"stage":"reading"}`)
   tab.resize(width, height)
   tab.set_reduced_motion(true)
   expect_smudges(tab)

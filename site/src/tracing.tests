@@ -2,8 +2,8 @@
 import test_tabs { BrowserTab, css, open_tab }
 import ./habit { Habit }
 import ./helpers/clicks {
-  accuse, accuse_from_glass, choose_character, choose_habit, open_game, open_glass, pane_of,
-  switch_to, trace_habit,
+  accuse, accuse_from_glass, choose_character, choose_habit, open_game, open_glass, open_save,
+  pane_of, switch_to, trace_habit,
 }
 import ./helpers/games { after_lessons, after_miss, innocent_place, letter_of, stocking_game }
 import ./helpers/readings { drawn_passage, glass_state, hearts, pane_counts, paths_of, sheets }
@@ -123,10 +123,7 @@ test "two tabs that hear each other share the two sheets" {
 
 test "a save from before tracing paper has both sheets, and a lost game says how many were used" {
   set_time_limit(60s)
-  tab = open_tab("/")
-  old_save = `{"seed":77,"neighbor":"vesper","learned":[],"misses":0,"stage":"reading"}`
-  tab.store(:local, "game", old_save)
-  tab.reload()
+  tab = open_save(`{"seed":77,"neighbor":"vesper","learned":[],"misses":0,"stage":"reading"}`)
   expect tab.name_of(css(".postscript:last-child .passage"))
     == "P.S. your singing frightens the cat."
   tab.click("Magnifying glass")

@@ -5,10 +5,12 @@ import ../game { Game }
 import ../habit { Habit }
 
 // Opens the page partway through a game.
-pub fn open_game(game: Game) -> BrowserTab {
+pub fn open_game(game: Game) -> BrowserTab { open_save(json.encode(game)) }
+
+pub fn open_save(save: Str) -> BrowserTab {
   tab = open_blank_tab()
   tab.visit("/")
-  tab.store(:local, "game", json.encode(game))
+  tab.store(:local, "game", save)
   tab.reload()
   tab
 }
