@@ -45,7 +45,7 @@
   --border: var(--edge);
 }
 
-/* These are declared as numbers so that a letter's flight to the light table can ease them. */
+/* These are declared as numbers so that a character's flight to the light table can ease them. */
 @property --opacity { syntax: "<number>"; inherits: true; initial-value: 1 }
 @property --nib { syntax: "<number>"; inherits: true; initial-value: 1 }
 
@@ -103,7 +103,7 @@ body {
   box-shadow: 0 1.5rem 3rem -1rem #000a;
 }
 
-/* Handwriting is measured in ems, of which a small letter is one high. */
+/* Handwriting is measured in ems, of which a small character is one high. */
 .writing {
   font-size: clamp(9.5px, min(1.62cqw * var(--fit, 1), 1.75vh), 20px);
   padding: 1.8em 3cqw;

@@ -1,5 +1,5 @@
 // The pen-stroke alphabet. Each character is a list of moves, upright and in no particular hand.
-// The baseline is at 0, a small letter reaches 10, and a tall one reaches 25.
+// The baseline is at 0, a small character reaches 10, and a tall one reaches 25.
 
 pub type Move =
   // Draws across by dx and to the height y, arriving on a heading, where 90 is straight up.
@@ -8,7 +8,7 @@ pub type Move =
   | hop(dx: F64, y: F64, heading: F64)
   // Stops, and sets off on another heading.
   | turn(heading: F64)
-  // The rest are parts that several letters share. The pen shapes them by the writer's habits.
+  // The rest are parts that several characters share. The pen shapes them by the writer's habits.
   | rise
   | bowl
   | hump
@@ -23,7 +23,7 @@ pub type Move =
   | high_join
 
 // Only the capitals that the letters use are here.
-pub table moves(letter: u8) -> List<Move> {
+pub table moves(character: u8) -> List<Move> {
   'a'  => [:bowl, :to(0.2, 10, 90), :foot, :join]
   'b'  => [:tall_loop, :foot, :to(4, 6, 90), :to(-1.2, 10, 125), :turn(275), :high_join]
   'c'  => [:hop(6.2, 8.2, 100), :to(-2, 10, 180), :to(-4.2, 4.2, 270), :to(3.8, 0, 0), :join]

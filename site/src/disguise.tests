@@ -85,7 +85,7 @@ fn describe_ink(marks: [Mark], place: Int, studied: Habit?) -> List<Text> {
   var found: List<Text> = [exactly(paragraph, [("class", "paragraph")])]
   for word in script.paragraphs(marks)[0] {
     (id, width) = ("word-{place}-{word.start}", (word.width + 9.0).round_to(1))
-    bounce = F64(word.letters[0].mark.swell) / 80.0
+    bounce = F64(word.characters[0].mark.swell) / 80.0
     style = "width: {(width / 10.0).round_to(2)}em; top: {bounce}em;"
     var values: List<(Text, Text?)> = [
       ("id", id),
@@ -95,7 +95,7 @@ fn describe_ink(marks: [Mark], place: Int, studied: Habit?) -> List<Text> {
     is_smudged = marks[word.start].is_smudged
     if is_smudged { values.push(("class", "smudged")) }
     found.push(exactly("{paragraph} > svg", values))
-    for placed in word.letters {
+    for placed in word.characters {
       transform = "translate({placed.x.round_to(2)}) {nib_transform}"
       found.push(exactly("#{id} > path", [
         ("class", "ink"),
@@ -104,7 +104,7 @@ fn describe_ink(marks: [Mark], place: Int, studied: Habit?) -> List<Text> {
         ("pathLength", "1"),
         ("style", "--turn: {placed.index};"),
       ]))
-      if studied is some(habit) and habit.shows_in(placed.mark.letter) and not is_smudged {
+      if studied is some(habit) and habit.shows_in(placed.mark.character) and not is_smudged {
         d = placed.glyph.path_of(habit)
         found.push(exactly("#{id} > path", [("class", "lit"), ("d", d), ("transform", transform)]))
       }
@@ -133,7 +133,7 @@ fn describe_lifted(
 fn specimens_of(letter: Letter, passage: Int, character: u8, habit: Habit) -> List<Specimen> {
   var found = List<Specimen>()
   for index, mark in letter.passage(passage) {
-    if mark.letter == character and not mark.is_smudged {
+    if mark.character == character and not mark.is_smudged {
       found.push(Specimen(letter, Clipping { passage, index, mark }, habit))
     }
   }
@@ -212,7 +212,7 @@ fn expect_plain_panes(
     pane = describe_pane(letter, place, habit, character, is_traced)
     expect pane.filter(selector => not is_there(tab, selector)) == []
     expect tab.count(css("{pane_of(place)} .enlargement *")) == pane.size
-    absence = if marks.any(mark => mark.letter == character and not mark.is_smudged) {
+    absence = if marks.any(mark => mark.character == character and not mark.is_smudged) {
       ""
     } else {
       " No {Char(character)} here"

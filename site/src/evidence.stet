@@ -1,30 +1,30 @@
-// Finds the matching letters to lift out of the page and stack.
+// Finds the matching characters to lift out of the page and stack.
 import ./habit { Habit }
 import ./hand { Hand, Mark }
 import ./letter { Letter, Place, betrays, imitates, note_passage }
 
-// A letter that's lifted out, and where it came from.
+// A character that's lifted out, and where it came from.
 pub data Clipping { passage: Int, index: Int, mark: Mark }
 
-// Each time that one postscript uses a letter, beside each time that the true writer does
+// Each time that one postscript uses a character, beside each time that the true writer does
 // elsewhere.
-pub data Stack { key letter: u8, questioned: List<Clipping>, genuine: List<Clipping> }
+pub data Stack { key character: u8, questioned: List<Clipping>, genuine: List<Clipping> }
 
-// Each use of a letter in a passage, from first to last. One that's smudged doesn't count.
-pub fn clip(marks: [Mark], passage: Int, letter: u8) -> List<Clipping> {
-  claim result.size == marks.count(mark => mark.reads_as(letter))
+// Each use of a character in a passage, from first to last. One that's smudged doesn't count.
+pub fn clip(marks: [Mark], passage: Int, character: u8) -> List<Clipping> {
+  claim result.size == marks.count(mark => mark.reads_as(character))
   claim every clipping in result {
     clipping.passage == passage
-      and clipping.mark.reads_as(letter)
+      and clipping.mark.reads_as(character)
       and 0 <= clipping.index < marks.size
       and clipping.mark == marks[clipping.index]
   }
 
-  claim has_each(result, marks, passage, letter) and has_none_twice(result)
+  claim has_each(result, marks, passage, character) and has_none_twice(result)
 
   var clippings = List<Clipping>()
   for index, mark in marks {
-    if mark.reads_as(letter) { clippings.push(Clipping { passage, index, mark }) }
+    if mark.reads_as(character) { clippings.push(Clipping { passage, index, mark }) }
   }
 
   clippings
@@ -35,10 +35,10 @@ spec fn is_from(source: Letter, clipping: Clipping) -> Bool {
     and source.passage(clipping.passage).get(clipping.index) == clipping.mark
 }
 
-// Each use of the letter in this passage has been lifted out.
-spec fn has_each(clippings: [Clipping], marks: [Mark], passage: Int, letter: u8) -> Bool {
+// Each use of the character in this passage has been lifted out.
+spec fn has_each(clippings: [Clipping], marks: [Mark], passage: Int, character: u8) -> Bool {
   every index in 0..marks.size {
-    not marks[index].reads_as(letter)
+    not marks[index].reads_as(character)
       or any clipping in clippings { clipping.passage == passage and clipping.index == index }
   }
 }
@@ -52,48 +52,48 @@ spec fn has_none_twice(clippings: [Clipping]) -> Bool {
   }
 }
 
-// Each clipping is the stack's letter, and really is the mark at the spot that it names. Nothing
+// Each clipping is the stack's character, and really is the mark at the spot that it names. Nothing
 // that the forger wrote is ever held up as genuine, and no line is compared with itself.
 spec fn Stack.is_honest(self, source: Letter, place: Place) -> Bool {
   (every clipping in @questioned {
-    is_from(source, clipping) and clipping.mark.reads_as(@letter) and clipping.passage == place
+    is_from(source, clipping) and clipping.mark.reads_as(@character) and clipping.passage == place
   })
     and every clipping in @genuine {
       is_from(source, clipping)
-        and clipping.mark.reads_as(@letter)
+        and clipping.mark.reads_as(@character)
         and clipping.passage != place
         and clipping.passage != source.forged
     }
 }
 
 spec fn Stack.is_complete(self, source: Letter, place: Place) -> Bool {
-  has_each(@questioned, source.postscripts[place], place, @letter)
-    and has_each(@genuine, source.note, note_passage, @letter)
+  has_each(@questioned, source.postscripts[place], place, @character)
+    and has_each(@genuine, source.note, note_passage, @character)
     and every other in 0..source.postscripts.size {
       other == place
         or other == source.forged
-        or has_each(@genuine, source.postscripts[other], other, @letter)
+        or has_each(@genuine, source.postscripts[other], other, @character)
     }
 }
 
-fn Stack.new(source: Letter, place: Place, letter: u8) -> Stack {
-  claim result.letter == letter
+fn Stack.new(source: Letter, place: Place, character: u8) -> Stack {
+  claim result.character == character
   claim result.is_honest(source, place)
   claim result.is_complete(source, place)
   claim has_none_twice(result.questioned) and has_none_twice(result.genuine)
 
-  // A questioned letter always has something to be compared with.
+  // A questioned character always has something to be compared with.
   claim result.questioned.is_empty() or not result.genuine.is_empty()
 
-  var genuine = clip(source.note, note_passage, letter)
+  var genuine = clip(source.note, note_passage, character)
   for other, marks in source.postscripts {
-    if other != place and other != source.forged { genuine.append(clip(marks, other, letter)) }
+    if other != place and other != source.forged { genuine.append(clip(marks, other, character)) }
   }
 
-  Stack { letter, questioned: clip(source.postscripts[place], place, letter), genuine }
+  Stack { character, questioned: clip(source.postscripts[place], place, character), genuine }
 }
 
-// A stack for each letter of this postscript that shows the habit, with the commonest first.
+// A stack for each character of this postscript that shows the habit, with the commonest first.
 pub fn stacks(source: Letter, place: Place, habit: Habit) -> List<Stack> {
   claim never panics
   claim every stack in result { stack.is_honest(source, place) }
@@ -114,22 +114,22 @@ pub fn stacks(source: Letter, place: Place, habit: Habit) -> List<Stack> {
     not stack.questioned.is_empty() and not stack.genuine.is_empty()
   }
 
-  claim every stack in result { habit.shows_in(stack.letter) }
+  claim every stack in result { habit.shows_in(stack.character) }
   claim every mark in source.postscripts[place] {
     if mark.shows(habit) {
-      any stack in result { stack.letter == mark.letter }
+      any stack in result { stack.character == mark.character }
     }
   }
 
   claim every i in 1..result.size { result[i - 1].questioned.size >= result[i].questioned.size }
 
-  all = habit.letters.bytes.map(letter => Stack(source, place, letter))
+  all = habit.characters.bytes.map(character => Stack(source, place, character))
 
-  // Each legible letter of the line is in one of them.
+  // Each legible character of the line is in one of them.
   prove every mark in source.postscripts[place] {
     if mark.shows(habit) {
       any stack in all {
-        stack.letter == mark.letter and not stack.questioned.is_empty()
+        stack.character == mark.character and not stack.questioned.is_empty()
       }
     }
   }
@@ -137,7 +137,7 @@ pub fn stacks(source: Letter, place: Place, habit: Habit) -> List<Stack> {
   all.filter(stack => not stack.questioned.is_empty()).sorted_by(stack => -stack.questioned.size)
 }
 
-// Where a stack's questioned letters fall, against the true writer's normal range.
+// Where a stack's questioned characters fall, against the true writer's normal range.
 pub type Finding = less | normal | more
 
 pub fn Stack.finding(self, habit: Habit, writer: Hand) -> Finding {

@@ -27,16 +27,16 @@ fn sources(clippings: [Clipping]) -> List<(Int, Int)> {
   clippings.map(clipping => (clipping.passage, clipping.index))
 }
 
-test "the forgery's letters are stacked with their matches from everywhere else" {
+test "the forgery's characters are stacked with their matches from everywhere else" {
   found = stacks(sample(), 1, :loops)
-  expect found.map(stack => stack.letter).utf8_lossy() == "bhl"
+  expect found.map(stack => stack.character).utf8_lossy() == "bhl"
   expect sources(found[0].questioned) == [(1, 13), (1, 17)]
   expect sources(found[0].genuine) == [(5, 20), (2, 12)]
 }
 
 test "an innocent line is compared with neither itself nor the forgery" {
   found = stacks(sample(), 2, :loops)
-  expect found.map(stack => stack.letter).utf8_lossy() == "lb"
+  expect found.map(stack => stack.character).utf8_lossy() == "lb"
   expect sources(found[1].genuine) == [(5, 20)]
 }
 
@@ -65,10 +65,10 @@ test "there's always something to stack, and only the forger's unlearned habits 
   }
 }
 
-test "neither side of a stack has a letter from a smudged word" {
+test "neither side of a stack has a character from a smudged word" {
   // No. 5 is "P.S. your singing frightens the cat.", whose only f is in "frightens".
   found = stacks(wet_stocking("blue", 4, "frightens"), 4, :loops)
-  expect found.map(stack => stack.letter).utf8_lossy() == "h"
+  expect found.map(stack => stack.character).utf8_lossy() == "h"
   expect sources(found[0].questioned) == [(4, 29)]
 
   tails = stacks(wet_stocking("stocking", 1, "hiding"), 4, :tails)[0]

@@ -353,12 +353,12 @@ test "in no letter do the words, the smudges, the earlier picks or Silas's hand 
   expect picks.keys().filter(tip => not is_fair(picks[tip])) == []
 }
 
-// A figure that changes with any letter's shape or size.
+// A figure that changes with any character's shape or size.
 fn fingerprint(letter: Letter) -> Int {
   marks = letter.note + letter.postscripts.flat_map(line => copy line)
   marks.sum(mark => {
     shape = Habit.all.sum(habit => mark.form.level(habit) * (Int(habit) + 1))
-    mark.swell + shape * Int(mark.letter)
+    mark.swell + shape * Int(mark.character)
   })
 }
 

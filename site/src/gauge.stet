@@ -1,4 +1,4 @@
-// A ruler with a tick for each stacked letter, on which Silas's normal range is shaded.
+// A ruler with a tick for each stacked character, on which Silas's normal range is shaded.
 import ./evidence { Clipping, Stack }
 import ./habit { Habit }
 import ./letter { Letter, Place }

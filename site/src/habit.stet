@@ -1,7 +1,7 @@
 // The six things that tell one hand from another.
 import json { Json }
 
-pub table Habit | title: Str  | letters: Str {
+pub table Habit | title: Str  | characters: Str {
   slant         | "Slant"     | "bdhklt"
   loops         | "Loops"     | "bfhkl"
   joins         | "Joins"     | "acemnru"
@@ -12,8 +12,8 @@ pub table Habit | title: Str  | letters: Str {
 
 pub Habit is Json
 
-// Whether the habit is plain to see in this letter of the alphabet.
-pub fn Habit.shows_in(self, letter: u8) -> Bool { @letters.bytes.has(letter) }
+// Whether the habit is plain to see in this character of the alphabet.
+pub fn Habit.shows_in(self, character: u8) -> Bool { @characters.bytes.has(character) }
 
 // How far each habit is taken, from 0 to 100. The pen turns these levels into angles and lengths.
 pub data Form { slant: Int, loops: Int, joins: Int, tails: Int, crossbars: Int, dots: Int }

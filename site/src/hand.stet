@@ -2,11 +2,11 @@
 import random { Rng }
 import ./habit { Form, Habit }
 
-// A whole passage drifts a little, as a mood does, and each letter in it strays a little more.
+// A whole passage drifts a little, as a mood does, and each character in it strays a little more.
 const most_drift = 3
 const most_stray = 3
 
-// The furthest that any letter is from its writer's usual level.
+// The furthest that any character is from its writer's usual level.
 pub const sway = most_drift + most_stray
 
 pub type Hand { pub readonly usual: Form }
@@ -14,19 +14,19 @@ pub type Hand { pub readonly usual: Form }
 
 // One written character. Its `swell` makes its body a few percent larger or smaller, which is no
 // habit and tells nothing about the writer.
-pub data Mark { letter: u8, form: Form, swell: Int = 0, is_smudged: Bool = false }
+pub data Mark { character: u8, form: Form, swell: Int = 0, is_smudged: Bool = false }
 
 // A smudged mark is no evidence. It's no use of any character, and shows no habit.
 pub fn Mark.reads_as(self, character: u8) -> Bool {
-  claim if @is_smudged { not result } else { result == (@letter == character) }
+  claim if @is_smudged { not result } else { result == (@character == character) }
 
-  not @is_smudged and @letter == character
+  not @is_smudged and @character == character
 }
 
 pub fn Mark.shows(self, habit: Habit) -> Bool {
-  claim if @is_smudged { not result } else { result == habit.shows_in(@letter) }
+  claim if @is_smudged { not result } else { result == habit.shows_in(@character) }
 
-  not @is_smudged and habit.shows_in(@letter)
+  not @is_smudged and habit.shows_in(@character)
 }
 
 pub const most_swell = 6
@@ -72,7 +72,7 @@ pub spec fn Hand.could_write(self, marks: [Mark]) -> Bool {
 }
 
 pub spec fn spells(marks: [Mark], text: [u8]) -> Bool {
-  marks.size == text.size and every i in 0..text.size { marks[i].letter == text[i] }
+  marks.size == text.size and every i in 0..text.size { marks[i].character == text[i] }
 }
 
 pub spec fn is_dry(marks: [Mark]) -> Bool {
@@ -85,9 +85,9 @@ pub fn Hand.write(self, text: Str, edit rng: Rng) -> List<Mark> {
 
   mood = varied(@usual, most_drift, edit rng)
   var marks = List<Mark>()
-  for letter in text.bytes {
+  for character in text.bytes {
     form = varied(mood, most_stray, edit rng)
-    marks.push(Mark { letter, form, swell: rng.between(-most_swell, most_swell) })
+    marks.push(Mark { character, form, swell: rng.between(-most_swell, most_swell) })
   }
 
   marks
@@ -100,4 +100,4 @@ fn varied(form: Form, most: u8, edit rng: Rng) -> Form {
 }
 
 // The words that some marks spell, for anyone who can't see the ink.
-pub fn transcript(marks: [Mark]) -> Text { marks.map(mark => mark.letter).utf8_lossy() }
+pub fn transcript(marks: [Mark]) -> Text { marks.map(mark => mark.character).utf8_lossy() }

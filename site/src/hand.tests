@@ -18,10 +18,10 @@ test "every habit varies over the whole of its normal range, and no further" {
   expect (levels.min(), levels.max()) == (some(44), some(56))
 }
 
-test "a letter is normal at the ends of the range, and not beyond them" {
+test "a character is normal at the ends of the range, and not beyond them" {
   hand = middling()
   normal = [43, 44, 56, 57].map(level => hand.is_normal(:loops, Mark {
-    letter: 'l',
+    character: 'l',
     form: Form { ..hand.usual, loops: level },
   }))
 

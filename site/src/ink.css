@@ -39,7 +39,7 @@ path {
 
 .smudged .ink { stroke-width: 4 }
 
-/* The pen writes each letter in turn, starting after --wait. */
+/* The pen writes each character in turn, starting after --wait. */
 .ink {
   animation: write 140ms linear calc(var(--wait, 0ms) + var(--turn) * var(--pace, 9ms)) backwards;
 }

@@ -10,10 +10,12 @@ const above_baseline = 27.0
 const line_height = 46.0
 const word_space = 9.0
 
-// Picks out the part of certain letters that shows a habit, and fades the rest of the ink.
-pub data Spotlight { habit: Habit, letters: List<u8> }
+// Picks out the part of certain characters that shows a habit, and fades the rest of the ink.
+pub data Spotlight { habit: Habit, characters: List<u8> }
 
-pub fn Spotlight.on(habit: Habit) -> Spotlight { Spotlight { habit, letters: habit.letters.bytes } }
+pub fn Spotlight.on(habit: Habit) -> Spotlight {
+  Spotlight { habit, characters: habit.characters.bytes }
+}
 
 // `name` tells this passage's words from the others on the page.
 pub view Passage(marks: [Mark], name: Int, spotlight: Spotlight? = none) {
@@ -39,16 +41,16 @@ view Written(word: Word, name: Int, spotlight: Spotlight?) {
   live width = (word.width + word_space).round_to(1)
 
   // No writer keeps exactly to the line.
-  live bounce = F64(word.letters[0].mark.swell) / 80.0
+  live bounce = F64(word.characters[0].mark.swell) / 80.0
 
   <svg
     id="word-{name}-{word.start}"
-    class.smudged={word.letters[0].mark.is_smudged}
+    class.smudged={word.characters[0].mark.is_smudged}
     viewBox="0 {-above_baseline} {@width} {line_height}"
     style.width="{@width / 10.0}em"
     style.top="{@bounce}em"
   >
-    for placed in word.letters {
+    for placed in word.characters {
       <path
         class="ink"
         d={placed.glyph.path()}
@@ -58,7 +60,7 @@ view Written(word: Word, name: Int, spotlight: Spotlight?) {
       />
     }
     if spotlight is some(light) {
-      for placed in word.letters if light.letters.any(each => placed.mark.reads_as(each)) {
+      for placed in word.characters if light.characters.any(each => placed.mark.reads_as(each)) {
         <path class="lit" d={placed.glyph.path_of(light.habit)} transform={placement(placed)}/>
       }
     }

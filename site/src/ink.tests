@@ -2,7 +2,7 @@ import test_tabs { css }
 import ./helpers/clicks { open_game }
 import ./helpers/games { letter_of, skylight_game }
 
-test "a word's letters are set along its line, and the light falls on the right one"
+test "a word's characters are set along its line, and the light falls on the right one"
     with test_tabs {
   game = skylight_game
   tab = open_game(game)
@@ -10,7 +10,7 @@ test "a word's letters are set along its line, and the light falls on the right 
 
   // The word is "is", in "P.S. your plum tart is still fighting me."
   word = script.paragraphs(letter_of(game).postscripts[0])[0][4]
-  (i, s) = (word.letters[0], word.letters[1])
+  (i, s) = (word.characters[0], word.characters[1])
   ink = css("#word-0-20 .ink:nth-child(2)")
   expect tab.attribute(ink, "transform") == "translate({s.x.round_to(2)}) {nib_transform}"
 

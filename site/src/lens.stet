@@ -27,7 +27,7 @@ pub fn characters(source: Letter, habit: Habit) -> List<u8> {
     earlier > later or (earlier == later and result[i - 1] < result[i])
   }
 
-  offered = habit.letters.bytes.filter(character => spread(source, character) > 0)
+  offered = habit.characters.bytes.filter(character => spread(source, character) > 0)
   offered.sorted_by(character => (-spread(source, character), character))
 }
 
@@ -75,6 +75,6 @@ pub proof fn no_postscript_is_left_out(source: Letter, habit: Habit, place: Plac
   // The line has a character that shows the habit, and that one is offered.
   marks = source.postscripts[place]
   telling = marks.first_where(mark => mark.shows(habit)) else return
-  prove spread(source, telling.letter) > 0
-  prove not pane(source, place, telling.letter).is_empty()
+  prove spread(source, telling.character) > 0
+  prove not pane(source, place, telling.character).is_empty()
 }

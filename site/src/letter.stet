@@ -4,7 +4,7 @@ import ./habit { Habit }
 import ./hand { Hand, Mark, is_dry, spells }
 import ./rain { Shower, Splash }
 import ./rivals { Rivals }
-import ./wording { Wording, postscript_count, shared_letters }
+import ./wording { Wording, postscript_count, shared_characters }
 
 // A postscript's place on the page, from the top.
 pub type Place = Int where 0 <= it < postscript_count
@@ -24,19 +24,19 @@ pub type Letter {
   claim every place in 0..postscript_count {
     @writer.could_write(@postscripts[place]) == (place != @forged)
   }
-  // The forgery has letters that show a habit outside the true writer's normal range.
+  // The forgery has characters that show a habit outside the true writer's normal range.
   claim any habit: Habit { betrays(@postscripts[@forged], habit, @writer) }
-  // No habit of the forgery is only a little off, or off in only some of its letters.
+  // No habit of the forgery is only a little off, or off in only some of its characters.
   claim every habit: Habit {
     betrays(@postscripts[@forged], habit, @writer)
       or imitates(@postscripts[@forged], habit, @writer)
   }
-  // Every letter in the forgery also appears in the genuine note, and it has letters that show each
-  // habit. The same goes for the other postscripts, or the words would give it away. A smudged
-  // letter counts for neither.
+  // Every character in the forgery also appears in the genuine note, and it has characters that
+  // show each habit. The same goes for the other postscripts, or the words would give it away. A
+  // smudged character counts for neither.
   claim every marks in @postscripts {
     every mark in marks {
-      any genuine in @note { genuine.reads_as(mark.letter) }
+      any genuine in @note { genuine.reads_as(mark.character) }
     }
   }
   claim every marks in @postscripts {
@@ -45,7 +45,7 @@ pub type Letter {
     }
   }
 
-// Some of the letters show this habit, and all are eight levels or more to one side of the writer's
+// Some of the marks show this habit, and all are eight levels or more to one side of the writer's
 // normal range.
 pub spec fn betrays(marks: [Mark], habit: Habit, writer: Hand) -> Bool {
   is_under = every mark in marks { mark.form.level(habit) <= writer.least(habit) - 8 }
@@ -155,7 +155,7 @@ pub fn Letter.rained_on(self, wording: Wording, shower: Shower) -> Letter {
   postscripts[shower.place] = splashed(@postscripts[shower.place], shower.on_postscript)
 
   // Each character of a postscript still has a match in the note.
-  prove every character in shared_letters.bytes {
+  prove every character in shared_characters.bytes {
     any genuine in note { genuine.reads_as(character) }
   }
 
@@ -164,7 +164,7 @@ pub fn Letter.rained_on(self, wording: Wording, shower: Shower) -> Letter {
   }
 
   prove every marks in postscripts {
-    every mark in marks { shared_letters.bytes.has(mark.letter) }
+    every mark in marks { shared_characters.bytes.has(mark.character) }
   }
 
   // The forgery still shows every habit, so whatever gave it away when it was dry still does.

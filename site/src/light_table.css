@@ -32,7 +32,7 @@ text {
   stroke-dasharray: 2 4;
 }
 
-/* The part that shows the habit is inked fully, and the rest of the letter is faint. */
+/* The part that shows the habit is inked fully, and the rest of the character is faint. */
 .whole,
 .telling {
   fill: none;
@@ -56,7 +56,7 @@ text {
 .flying { animation: fly 800ms cubic-bezier(0.55, 0, 0.25, 1) var(--delay) backwards }
 .together { animation: slide 450ms ease-in-out 950ms backwards }
 
-/* A letter swells as it comes off the paper, and its ink thins as it crosses to the glass. */
+/* A character swells as it comes off the paper, and its ink thins as it crosses to the glass. */
 @keyframes fly {
   from {
     --opacity: 3;

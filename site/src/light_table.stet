@@ -1,4 +1,4 @@
-// The lit glass on which matching letters are stacked: Silas's, the questioned ones, and both.
+// The lit glass on which matching characters are stacked: Silas's, the questioned ones, and both.
 import page
 import ./curve { Point, nib_transform }
 import ./evidence { Stack }
@@ -22,7 +22,7 @@ pub view LightTable(source: Letter, place: Place, habit: Habit, stack: Stack) {
       id="piles"
       viewBox="0 0 {width} 170"
       role="img"
-      aria-label="Each {Char(stack.letter)} of no. {place + 1}, stacked on Silas’s"
+      aria-label="Each {Char(stack.character)} of no. {place + 1}, stacked on Silas’s"
     >
       <line
         class="baseline"
@@ -47,7 +47,7 @@ pub view LightTable(source: Letter, place: Place, habit: Habit, stack: Stack) {
   </div>
 }
 
-// The letters fly from the page to a pile at one side, and a copy of that slides to the middle.
+// The characters fly from the page to a pile at one side, and a copy of that slides to the middle.
 view Pile(specimens: [Specimen], frame: Frame, habit: Habit, side: F64) {
   var takeoffs: List<Takeoff> = []
 
@@ -57,7 +57,7 @@ view Pile(specimens: [Specimen], frame: Frame, habit: Habit, side: F64) {
     @takeoffs = specimens.filter_map(specimen => find_takeoff(specimen, landing, frame.zoom))
   }
 
-  // However many letters there are, together they come to about full ink.
+  // However many characters there are, together they come to about full ink.
   live opacity = (1.3 / F64(specimens.size).sqrt()).clamp(0.25, 0.85)
 
   <g
@@ -87,7 +87,7 @@ view Pile(specimens: [Specimen], frame: Frame, habit: Habit, side: F64) {
   </g>
 }
 
-// Where a letter is on the page and how large it is there, compared with where it lands.
+// Where a character is on the page and how large it is there, compared with where it lands.
 data Takeoff { x: F64 = 0.0, y: F64 = 0.0, size: F64 = 1.0 }
 
 fn find_takeoff(specimen: Specimen, landing: Point, zoom: F64) -> Takeoff? {

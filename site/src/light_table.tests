@@ -9,7 +9,7 @@ fn number_after(attribute: Text?, label: Str, unit: Str) -> F64 {
   rest.cut_text(unit).0.trim().to_float() else panic("{label} isn't a number")
 }
 
-test "a lifted letter takes off from its own place on the page" with test_tabs {
+test "a lifted character takes off from its own place on the page" with test_tabs {
   tab = open_game(skylight_game)
   accuse(tab, 1)
   tab.click("Crossbars")

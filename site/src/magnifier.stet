@@ -38,10 +38,10 @@ view HabitButton(habit: Habit, is_copied: Bool) {
 }
 
 view Comparison(game: Game, letter: Letter) {
-  character = play.character else return
+  character = play.magnified_character else return
 
   <div class="segmented characters" role="group" aria-label="Character">
-    for other in play.characters {
+    for other in play.offered_characters {
       <button aria-pressed={other == character} on.click={play.magnify(other)}>
         <i>{Char(other)}</i>
       </button>

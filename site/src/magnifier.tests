@@ -83,7 +83,7 @@ test "accusing closes the glass, and it isn't offered again until the next lette
   expect tab.texts(css("#headline")) == ["Oh dear. Silas wrote no. 2."]
   expect tab.is_focused(css("#headline")) and hearts(tab) == "2 of 3 hearts left"
 
-  // The light table still opens on the forgery's commonest letter.
+  // The light table still opens on the forgery's commonest character.
   expect tab.name_of(css("#piles")) == "Each t of no. 5, stacked on Silas’s"
   tab.click("Next letter")
   expect tab.count(css("dialog")) == 0 and tab.is_visible("Magnifying glass")

@@ -65,7 +65,7 @@ pub view Notebook(game: Game, writer: Hand) {
 }
 
 view Card(habit: Habit, writer: Hand, is_copied: Bool) {
-  live sample = sample_word(habit).bytes.map(letter => Mark { letter, form: writer.usual })
+  live sample = sample_word(habit).bytes.map(character => Mark { character, form: writer.usual })
 
   <button
     class="plain stationery"

@@ -9,7 +9,7 @@ fn lit_counts(tab: BrowserTab) -> List<Int> {
   List.filled_by(5, place => tab.count(css(".postscript:nth-of-type({place + 1}) .lit")))
 }
 
-test "picking a habit lights its letters in every line, and picking it again puts the light out" {
+test "picking a habit lights its characters in every line, and picking it again puts the light out" {
   tab = open_game(skylight_game)
   expect lit_counts(tab) == [0, 0, 0, 0, 0]
   tab.click("Crossbars")
@@ -21,7 +21,7 @@ test "picking a habit lights its letters in every line, and picking it again put
   expect lit_counts(tab) == [0, 0, 0, 0, 0] and tab.count(css(".postscript .faded")) == 0
 }
 
-test "the light table opens on the habit being studied, and lights the letters that it lifted" {
+test "the light table opens on the habit being studied, and lights the characters that it lifted" {
   tab = open_game(skylight_game)
   tab.click("Dots")
   accuse(tab, 3)
@@ -42,7 +42,7 @@ test "the cards are in Silas's usual hand, and say which habits have been copied
   expect tab.texts(css(".hint")) == ["No use looking. Mrs. Pruitt has mastered the tails."]
 
   usual = skylight_game.rivals().writer.usual
-  bell = "bell".bytes.map(letter => Mark { letter, form: usual })
+  bell = "bell".bytes.map(character => Mark { character, form: usual })
   expect drawn_passage(tab, 7, bell) == paths_of(bell)
 }
 

@@ -5,7 +5,7 @@ import ./hand { Mark }
 import ./helpers/clicks { choose_character, choose_habit, open_glass, pane_of, trace_habit }
 import ./helpers/games { after_lessons, letter_of, stocking_game }
 import ./pen { Glyph, high_entry, low_entry }
-import ./wording { shared_letters }
+import ./wording { shared_characters }
 import ./evidence
 
 // This cuts the corners again and again, which isn't how the frame finds its points.
@@ -20,7 +20,7 @@ fn point_on(curve: Curve, t: F64) -> Point {
 
 // Whether the whole of each curve, and the nib round it, is inside the pane from either slot.
 fn is_inside(mark: Mark, habit: Habit, entry: pen.Course) -> Bool {
-  (glyph, frame) = (Glyph(mark, entry: entry), frame_for(mark.letter, habit))
+  (glyph, frame) = (Glyph(mark, entry: entry), frame_for(mark.character, habit))
   anchor = if habit == :joins { glyph.strokes[glyph.strokes.size - 1].curve.from.x } else { 0.0 }
   glyph.strokes.all(stroke => List.filled_by(21, i => F64(i) / 20).all(t => {
     point = point_on(stroke.curve, t)
@@ -30,27 +30,27 @@ fn is_inside(mark: Mark, habit: Habit, entry: pen.Course) -> Bool {
 }
 
 fn offerable(habit: Habit) -> List<u8> {
-  habit.letters.bytes.filter(letter => shared_letters.bytes.has(letter))
+  habit.characters.bytes.filter(character => shared_characters.bytes.has(character))
 }
 
 test "no ink leaves its pane, even in the most extreme hands" {
   (habit, entry, swell) = (each(Habit.all), each(low_entry, high_entry), each(-6, 6))
-  for letter in offerable(habit) {
+  for character in offerable(habit) {
     for bits in 0..64 {
       form = Form.of(each => 100 * ((bits >> Int(each)) & 1))
-      expect is_inside(Mark { letter, form, swell }, habit, entry)
+      expect is_inside(Mark { character, form, swell }, habit, entry)
     }
   }
 }
 
 test "no ink leaves its pane in a hand between the extremes" (levels: [u8; 6], habit: Habit) {
   form = Form.of(each => Int(levels[Int(each)]) % 101)
-  expect offerable(habit).all(letter => is_inside(Mark { letter, form }, habit, low_entry))
+  expect offerable(habit).all(character => is_inside(Mark { character, form }, habit, low_entry))
 }
 
 // The selector of the character at this index of a passage on the paper.
 fn on_paper(marks: [Mark], passage: Int, index: Int) -> Text {
-  start = (marks[..index].find_last_where(mark => mark.letter.is_space()) else -1) + 1
+  start = (marks[..index].find_last_where(mark => mark.character.is_space()) else -1) + 1
   "#word-{passage}-{start} .ink:nth-of-type({index - start + 1})"
 }
 
@@ -70,7 +70,7 @@ test "each pane has the very strokes of its passage's first two uses, lit as on 
     marks = source.passage(passage)
     var shown = 0
     for index, mark in marks {
-      if mark.letter != character or shown == 2 { continue }
+      if mark.character != character or shown == 2 { continue }
       shown += 1
       use = "{pane_of(passage)} .use:nth-of-type({shown})"
       expect path_at(tab, "{use} .whole") == path_at(tab, on_paper(marks, passage, index))
@@ -92,7 +92,7 @@ test "under each character lie the note's own strokes, lined up as on the light 
   choose_character(tab, character)
 
   // The light table's stack begins with the note's uses.
-  stack = evidence.stacks(source, 4, habit).first_where(each => each.letter == character)
+  stack = evidence.stacks(source, 4, habit).first_where(each => each.character == character)
   models = (stack else panic("no. 5 has a y and a u")).genuine.filter(each => each.passage == 5)
   uses = tab.count(css("label .use"))
   expect uses >= 3 and tab.count(css(".tracing > g")) == uses * models.size

@@ -23,27 +23,27 @@ pub fn measure(habit: Habit, level: Int) -> F64 {
   least + (most - least) * F64(level) / 100.0
 }
 
-// How far to the right a letter leans at this height.
+// How far to the right a character leans at this height.
 pub fn lean(mark: Mark, height: F64) -> F64 {
   Point { x: 0, y: height }.leaned(measure(:slant, mark.form.slant)).x
 }
 
-// A piece of a letter, and the habit that shaped it, if any did.
+// A piece of a character, and the habit that shaped it, if any did.
 pub data Stroke { curve: Curve, habit: Habit? }
 
 // Where the pen is, and which way it's going.
 pub data Course { at: Point, heading: F64 }
 
-// A join ends low, except from letters such as o that finish at the top.
+// A join ends low, except from characters such as o that finish at the top.
 pub const low_entry = Course { at: Point { x: 0, y: 4 }, heading: 50 }
 pub const high_entry = Course { at: Point { x: 0, y: 7 }, heading: 25 }
 
-// A letter as it's drawn. The next one takes over at its exit.
+// A character as it's drawn. The next one takes over at its exit.
 pub data Glyph { strokes: List<Stroke>, exit: Course }
 
 pub fn Glyph.new(mark: Mark, entry: Course = low_entry) -> Glyph {
   var pen = Pen { mark, at: Point { x: 0, y: entry.at.y }, heading: entry.heading }
-  for move in alphabet.moves(mark.letter) { pen.make(move) }
+  for move in alphabet.moves(mark.character) { pen.make(move) }
 
   slant = pen.measure(:slant)
   strokes = pen.strokes + pen.finishing
@@ -55,7 +55,7 @@ pub fn Glyph.new(mark: Mark, entry: Course = low_entry) -> Glyph {
 
 pub fn Glyph.path(self) -> Text { curve.path_data(@strokes.map(stroke => stroke.curve)) }
 
-// Just the part of the letter that shows a habit. A loop needs its stem, which closes it.
+// Just the part of the character that shows a habit. A loop needs its stem, which closes it.
 pub fn Glyph.path_of(self, habit: Habit) -> Text {
   part =
     @strokes.filter(stroke => stroke.habit == habit or (habit == :loops and stroke.habit == :slant))
@@ -67,7 +67,7 @@ type Pen {
   at: Point,
   heading: F64,
   strokes: List<Stroke> = [],
-  // A writer dots an i and crosses a t after the rest of the letter.
+  // A writer dots an i and crosses a t after the rest of the character.
   finishing: List<Stroke> = [],
 }
 
@@ -100,8 +100,8 @@ fn Pen.draw(edit self, dx: F64, y: F64, heading: F64, habit: Habit? = none) {
   @heading = heading
 }
 
-// The body of a letter swells or shrinks a little each time that it's written. The parts that show
-// a habit never do, so they're drawn at exactly their measure.
+// The body of a character swells or shrinks a little each time that it's written. The parts that
+// show a habit never do, so they're drawn at exactly their measure.
 fn Pen.swollen(self, length: F64) -> F64 { length * (1.0 + F64(@mark.swell) / 100.0) }
 
 fn Pen.swing(edit self, dx: F64, y: F64, heading: F64) { @draw(@swollen(dx), @swollen(y), heading) }

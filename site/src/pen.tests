@@ -18,15 +18,15 @@ fn ruler(glyph: Glyph, habit: Habit, slant: F64) -> F64 {
   }
 }
 
-test "a habit is drawn at its measure in every letter that shows it, whatever the others are" (
+test "a habit is drawn at its measure in every character that shows it, whatever the others are" (
   level: Level,
   others: Level,
   swell: Swell,
 ) {
   for habit in Habit.all {
     form = Form.of(other => if other == habit { level } else { others })
-    for letter in habit.letters.bytes {
-      drawn = ruler(Glyph(Mark { letter, form, swell }), habit, measure(:slant, form.slant))
+    for character in habit.characters.bytes {
+      drawn = ruler(Glyph(Mark { character, form, swell }), habit, measure(:slant, form.slant))
       expect drawn.is_near(measure(habit, level), 0.001)
     }
   }
@@ -39,7 +39,9 @@ test "a higher level is a larger measure" {
 
 fn can_draw(text: Str) -> Bool {
   form = Form.of(_ => 50)
-  text.bytes.all(letter => letter.is_space() or Glyph(Mark { letter, form }).strokes.size > 0)
+  text.bytes.all(
+    character => character.is_space() or Glyph(Mark { character, form }).strokes.size > 0
+  )
 }
 
 test "the alphabet has every character that a letter uses" {
@@ -50,10 +52,13 @@ test "the alphabet has every character that a letter uses" {
   }
 }
 
-test "every curve stays near its letter" (level: Level, swell: Swell) {
-  for letter in "abcdefghijklmnopqrstuvwxyzADEIMPSTY.,".bytes {
+test "every curve stays near its character" (level: Level, swell: Swell) {
+  for character in "abcdefghijklmnopqrstuvwxyzADEIMPSTY.,".bytes {
     for entry in [low_entry, high_entry] {
-      for stroke in Glyph(Mark { letter, form: Form.of(_ => level), swell }, entry: entry).strokes {
+      for stroke in Glyph(
+        Mark { character, form: Form.of(_ => level), swell },
+        entry: entry,
+      ).strokes {
         points = [stroke.curve.lead, stroke.curve.trail, stroke.curve.to]
         expect points.all(point => -22 < point.x < 42 and -24 < point.y < 30)
       }
@@ -61,9 +66,9 @@ test "every curve stays near its letter" (level: Level, swell: Swell) {
   }
 }
 
-test "a habit's part of a letter is just the strokes that show it" {
+test "a habit's part of a character is just the strokes that show it" {
   form = Form.of(_ => 50)
-  (t, l) = (Glyph(Mark { letter: 't', form }), Glyph(Mark { letter: 'l', form }))
+  (t, l) = (Glyph(Mark { character: 't', form }), Glyph(Mark { character: 'l', form }))
   expect t.path().ends_with(t.path_of(:crossbars)) and curve_count(t.path_of(:crossbars)) == 1
   expect l.path().starts_with(l.path_of(:loops)) and curve_count(l.path_of(:loops)) == 4
   expect t.path_of(:dots) == ""

@@ -1,4 +1,4 @@
-// Lines up lifted letters on one spot, and magnifies them to fill a frame.
+// Lines up lifted characters on one spot, and magnifies them to fill a frame.
 import ./curve { Point }
 import ./evidence { Clipping }
 import ./habit { Form, Habit }
@@ -7,7 +7,7 @@ import ./letter { Letter }
 import ./pen { Glyph, high_entry, low_entry }
 import ./script
 
-// A lifted letter, just as it was drawn on the page.
+// A lifted character, just as it was drawn on the page.
 pub data Specimen {
   clipping: Clipping,
   glyph: Glyph,
@@ -20,7 +20,7 @@ pub data Specimen {
 
 pub fn Specimen.new(source: Letter, clipping: Clipping, habit: Habit) -> Specimen {
   word = script.word_up_to(source.passage(clipping.passage), clipping.index)
-  placed = word.letters.last() else panic("a word has a letter")
+  placed = word.characters.last() else panic("a word has a character")
   anchor = anchor_of(placed.glyph, habit)
   Specimen {
     clipping,
@@ -51,15 +51,15 @@ pub fn Frame.around(specimens: [Specimen], width: F64, height: F64) -> Frame {
   Frame.fitting(points, width, height)
 }
 
-// A frame with room for this letter in any hand at all, which so tells nothing about a writer.
-pub fn Frame.for_any_hand(letter: u8, habit: Habit, width: F64, height: F64) -> Frame {
+// A frame with room for this character in any hand at all, which so tells nothing about a writer.
+pub fn Frame.for_any_hand(character: u8, habit: Habit, width: F64, height: F64) -> Frame {
   var points = List<Point>()
   for slant in [0, 100] {
     for level in [0, 100] {
       form = Form { ..Form.of(_ => level), slant }
       for entry in [low_entry, high_entry] {
         for swell in [-most_swell, most_swell] {
-          points.append(outline(Glyph(Mark { letter, form, swell }, entry: entry), habit))
+          points.append(outline(Glyph(Mark { character, form, swell }, entry: entry), habit))
         }
       }
     }

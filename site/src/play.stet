@@ -27,10 +27,10 @@ pub live accused: Place? = if @current.stage is :accused(place) { place } else {
 data Focus {
   suspect: Place? = none,
   habit: Habit? = none,
-  stacked_letter: u8? = none,
+  stacked_character: u8? = none,
   is_on_accused: Bool = false,
   is_glass_open: Bool = false,
-  character: u8? = none,
+  magnified_character: u8? = none,
 }
 
 var focus = Focus {}
@@ -52,23 +52,33 @@ pub live stacks = match (@letter, @accused, @examined) {
 }
 
 pub live stack =
-  @stacks.first_where(each => each.letter == @focus.stacked_letter) else @stacks.first()
+  @stacks.first_where(each => each.character == @focus.stacked_character) else @stacks.first()
 
 pub live is_glass_open = @focus.is_glass_open
-pub live characters = if @letter is some(source) { lens.characters(source, @habit) } else { [] }
-pub live character = if @focus.character is some(chosen) { chosen } else { @characters.first() }
+
+pub live offered_characters = if @letter is some(source) {
+  lens.characters(source, @habit)
+} else {
+  []
+}
+
+pub live magnified_character = if @focus.magnified_character is some(chosen) {
+  chosen
+} else {
+  @offered_characters.first()
+}
 
 pub fn open_glass() { @focus.is_glass_open = true }
 pub fn close_glass() { @focus.is_glass_open = false }
-pub fn magnify(chosen: u8) { @focus.character = chosen }
+pub fn magnify(chosen: u8) { @focus.magnified_character = chosen }
 
 pub fn mark_suspect(place: Place) { @focus.suspect = place }
 
 pub fn look_at(chosen: Habit?) {
-  @focus = Focus { ..@focus, habit: chosen, stacked_letter: none, character: none }
+  @focus = Focus { ..@focus, habit: chosen, stacked_character: none, magnified_character: none }
 }
 
-pub fn stack_letter(chosen: u8) { @focus.stacked_letter = chosen }
+pub fn stack_character(chosen: u8) { @focus.stacked_character = chosen }
 pub fn examine(place: Place) { @focus.is_on_accused = place == @accused }
 
 // A mark brings up the Accuse bar, which on a small screen comes over the line that was clicked.

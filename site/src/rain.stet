@@ -2,9 +2,10 @@
 import random { Rng }
 import ./habit { Habit }
 import ./letter { Place }
-import ./wording { Wording, postscript_count, shared_letters }
+import ./wording { Wording, postscript_count, shared_characters }
 
-const least_letters = 4
+// A word's punctuation doesn't count toward its length.
+const least_length = 4
 
 // The letters that it rains on, as they're numbered on the page.
 pub const rainy_letters = [3, 5, 7]
@@ -18,7 +19,7 @@ pub fn Splash.covers(self, index: Int) -> Bool {
   @start <= index < @end
 }
 
-// One whole word of four letters or more, with its punctuation.
+// One whole word, with four characters or more besides its punctuation.
 spec fn Splash.is_long_word(self, text: [u8]) -> Bool {
   0 <= @start < @end <= text.size
     and (@start == 0 or text[@start - 1].is_space())
@@ -33,8 +34,8 @@ fn long_words(text: [u8]) -> List<Splash> {
   var found = List<Splash>(), start = 0
   for end in 0..=text.size {
     if end < text.size and not text[end].is_space() { continue }
-    letters = text[start..end].count(character => character.is_letter())
-    if letters >= least_letters { found.push(Splash { start, end }) }
+    length = text[start..end].count(character => character.is_letter())
+    if length >= least_length { found.push(Splash { start, end }) }
     start = end + 1
   }
 
@@ -58,13 +59,13 @@ pub fn spare_in_note(note: [u8]) -> List<Splash> {
   long_words(note).filter(
     word => note[..word.start].has('\n')
       and note[word.end..].has('\n')
-      and shared_letters.bytes.all(character => word.leaves(note, [character]))
+      and shared_characters.bytes.all(character => word.leaves(note, [character]))
   )
 }
 
 // A postscript can spare a word so long as the rest of it shows every habit.
 pub fn spare_in_postscript(line: [u8]) -> List<Splash> {
-  long_words(line).filter(word => Habit.all.all(habit => word.leaves(line, habit.letters.bytes)))
+  long_words(line).filter(word => Habit.all.all(habit => word.leaves(line, habit.characters.bytes)))
 }
 
 // The two drops that land on a rainy letter.
@@ -80,7 +81,7 @@ pub spec fn Shower.hits_two_words(self, words: Wording) -> Bool {
 
 pub spec fn Shower.leaves_evidence(self, words: Wording) -> Bool {
   (note, line) = (words.note.bytes, words.postscripts[@place].bytes)
-  (every character in shared_letters.bytes {
+  (every character in shared_characters.bytes {
     any index in 0..note.size { not @on_note.covers(index) and note[index] == character }
   })
     and every habit: Habit {

@@ -4,7 +4,7 @@ fn spelled(text: Str, words: [Splash]) -> Text {
   words.map(word => Text(text[word.start..word.end])).join(" ")
 }
 
-test "a long word has four letters or more, and its punctuation goes with it but doesn't count" {
+test "a long word has four characters or more, and its punctuation goes with it but doesn't count" {
   text = "P.S. shut your\nblinds, you,  it is late."
   expect spelled(text, long_words(text.bytes)) == "shut your blinds, late."
   expect long_words("".bytes) == []
@@ -19,7 +19,7 @@ test "a note keeps its greeting, its signature and the last use of each characte
     == "courtyard twelve wide. have counted them every night, forgive single them."
 }
 
-test "a postscript keeps the last letters that show a habit" {
+test "a postscript keeps the last characters that show a habit" {
   // Both t's are in "kettle".
   line = "P.S. kindly bring my good kettle back."
   expect spelled(line, spare_in_postscript(line.bytes)) == "kindly bring good back."

@@ -3,7 +3,7 @@ import ./evidence { Finding }
 import ./habit { Habit }
 import ./pen
 
-// On paper a small letter is four millimeters high, and in the alphabet it's ten units.
+// On paper a small character is four millimeters high, and in the alphabet it's ten units.
 const millimeters_per_unit = 0.4
 
 fn figure(habit: Habit, level: Int) -> Text {

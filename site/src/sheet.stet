@@ -62,10 +62,10 @@ view Postscript(letter: Letter, place: Place, accused: Place?) {
   </label>
 }
 
-// Before an accusation the light falls on the habit being studied, and afterward on the letters
-// that were lifted out of this passage.
+// Before an accusation the light falls on the habit being studied, and afterward on the
+// characters that were lifted out of this passage.
 fn spotlight_for(passage: Int) -> Spotlight? {
   stack = play.stack else return Spotlight.on(try play.studied)
   was_lifted = (stack.genuine + stack.questioned).any(clipping => clipping.passage == passage)
-  Spotlight { habit: play.habit, letters: if was_lifted { [stack.letter] } else { [] } }
+  Spotlight { habit: play.habit, characters: if was_lifted { [stack.character] } else { [] } }
 }

@@ -77,7 +77,7 @@ test "each card lights all that it would on a dry letter, but for the smudged wo
     for number, words in passages {
       legible = words.replace("have", "").replace("getting", "")
       expect tab.count(css("{passage(number)} .lit"))
-        == legible.bytes.count(letter => habit.shows_in(letter))
+        == legible.bytes.count(character => habit.shows_in(character))
     }
   }
 }

@@ -57,7 +57,7 @@ view Evidence(letter: Letter, accused: Place) {
 
   <div class="evidence">
     <LightTable
-      key={(place, play.habit, stack.letter)}
+      key={(place, play.habit, stack.character)}
       source={letter}
       place={place}
       habit={play.habit}
@@ -70,11 +70,11 @@ view Evidence(letter: Letter, accused: Place) {
       <div class="segmented" role="group" aria-label="Letter to stack">
         for other in play.stacks {
           <button
-            aria-label="Stack each {Char(other.letter)}"
-            aria-pressed={other.letter == stack.letter}
-            on.click={play.stack_letter(other.letter)}
+            aria-label="Stack each {Char(other.character)}"
+            aria-pressed={other.character == stack.character}
+            on.click={play.stack_character(other.character)}
           >
-            <i>{Char(other.letter)}</i>
+            <i>{Char(other.character)}</i>
           </button>
         }
       </div>

@@ -18,18 +18,18 @@ fn attributes(tab: BrowserTab, parent: Str, child: Str, name: Str) -> List<Text>
   found
 }
 
-// How each use of one letter was drawn in a passage.
-fn drawings(marks: [Mark], letter: u8) -> List<Text> {
+// How each use of one character was drawn in a passage.
+fn drawings(marks: [Mark], character: u8) -> List<Text> {
   paths = paths_of(marks)
   var found = List<Text>()
-  for i, mark in marks.filter(each => not each.letter.is_space()) {
-    if mark.letter == letter { found.push(paths[i]) }
+  for i, mark in marks.filter(each => not each.character.is_space()) {
+    if mark.character == character { found.push(paths[i]) }
   }
 
   found
 }
 
-test "the stacked letters are the very ones on the page" {
+test "the stacked characters are the very ones on the page" {
   source = letter_of(skylight_game)
   tab = open_game(skylight_game)
   accuse(tab, 1)
@@ -46,7 +46,7 @@ test "the stacked letters are the very ones on the page" {
 
 test "the gauge and its figures give Silas's range and the forgery's measures" {
   source = letter_of(skylight_game)
-  levels = source.postscripts[1].filter(mark => mark.letter == 'l').map(mark => mark.form.loops)
+  levels = source.postscripts[1].filter(mark => mark.character == 'l').map(mark => mark.form.loops)
   expect (source.writer.usual.loops, levels) == (32, [66, 66, 70])
 
   tab = open_game(skylight_game)
@@ -62,7 +62,7 @@ test "the gauge and its figures give Silas's range and the forgery's measures" {
   expect tab.attribute(css(".gauge rect"), "width") == "13"
 }
 
-test "another of the line's letters can be stacked, until the habit changes" {
+test "another of the line's characters can be stacked, until the habit changes" {
   tab = open_game(skylight_game)
   accuse(tab, 1)
   tab.click("Loops")

@@ -5,22 +5,22 @@ import ./habit { Habit }
 pub const postscript_count = 5
 
 // Every note uses all of these characters, and a postscript uses no others. So whichever
-// postscript is forged, there's a genuine match for each of its letters.
-pub const shared_letters = "abcdefghiklmnoprstuvwyPS., "
+// postscript is forged, there's a genuine match for each of its characters.
+pub const shared_characters = "abcdefghiklmnoprstuvwyPS., "
 
 // The body of a love letter.
-pub type Note = Text where has_shared_letters(it)
+pub type Note = Text where has_shared_characters(it)
 
-fn has_shared_letters(text: Str) -> Bool {
-  shared_letters.bytes.all(letter => text.bytes.has(letter))
+fn has_shared_characters(text: Str) -> Bool {
+  shared_characters.bytes.all(character => text.bytes.has(character))
 }
 
 // The words of a postscript. They show every habit, since any of them may be the one that's forged.
 pub type Afterthought = Text where is_fit_to_forge(it)
 
 fn is_fit_to_forge(text: Str) -> Bool {
-  text.bytes.all(letter => shared_letters.bytes.has(letter))
-    and Habit.all.all(habit => text.bytes.any(letter => habit.shows_in(letter)))
+  text.bytes.all(character => shared_characters.bytes.has(character))
+    and Habit.all.all(habit => text.bytes.any(character => habit.shows_in(character)))
 }
 
 pub data Wording { note: Note, postscripts: List<Afterthought> }

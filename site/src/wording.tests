@@ -13,7 +13,7 @@ test "a game's eight letters never repeat a line" (seed: Int) {
 
 test "every postscript shows each habit at least twice, so that one look can confirm another" {
   thin = afterthoughts.filter(
-    text => Habit.all.any(habit => text.bytes.count(letter => habit.shows_in(letter)) < 2)
+    text => Habit.all.any(habit => text.bytes.count(character => habit.shows_in(character)) < 2)
   )
   expect thin == []
 }
@@ -23,7 +23,7 @@ test "every note and every postscript has a choice of words that the rain may sm
   expect afterthoughts.filter(text => rain.spare_in_postscript(text.bytes).size < 2) == []
 }
 
-test "words are refused if they lack a habit, or use a letter that a note might not have" {
+test "words are refused if they lack a habit, or use a character that a note might not have" {
   expect Afterthought.of("P.S. the light is on.") is not none
   expect Afterthought.of("P.S. the lamp is on.") is none
   expect Afterthought.of("P.S. the light is hazy.") is none

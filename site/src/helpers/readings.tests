@@ -16,7 +16,7 @@ pub fn sheets(tab: BrowserTab) -> Text { tab.name_of(css(".sheets")) }
 // The paths that these marks should be drawn as.
 pub fn paths_of(marks: [Mark]) -> List<Text> {
   words = script.paragraphs(marks).flat_map(words => copy words)
-  words.flat_map(word => word.letters.map(placed => placed.glyph.path()))
+  words.flat_map(word => word.characters.map(placed => placed.glyph.path()))
 }
 
 // The `d` of each path in a passage. Passages 0 to 4 are the postscripts, and 5 is the note.

@@ -28,7 +28,7 @@ pub fn smudged_words(letter: Letter) -> List<SmudgedWord> {
   var found = List<SmudgedWord>()
   for passage in 0..6 {
     for word in script.paragraphs(letter.passage(passage)).flat_map(words => copy words) {
-      marks = word.letters.map(placed => placed.mark)
+      marks = word.characters.map(placed => placed.mark)
       if marks.any(mark => mark.is_smudged) {
         found.push(SmudgedWord { passage, start: word.start, text: transcript(marks) })
       }
