@@ -30,9 +30,9 @@ pub fn clip(marks: [Mark], passage: Int, character: u8) -> List<Clipping> {
   clippings
 }
 
-spec fn is_from(source: Letter, clipping: Clipping) -> Bool {
+spec fn is_from(letter: Letter, clipping: Clipping) -> Bool {
   0 <= clipping.passage <= note_passage
-    and source.passage(clipping.passage).get(clipping.index) == clipping.mark
+    and letter.passage(clipping.passage).get(clipping.index) == clipping.mark
 }
 
 // Each use of the character in this passage has been lifted out.
@@ -54,50 +54,50 @@ spec fn has_none_twice(clippings: [Clipping]) -> Bool {
 
 // Each clipping is the stack's character, and really is the mark at the spot that it names. Nothing
 // that the forger wrote is ever held up as genuine, and no line is compared with itself.
-spec fn Stack.is_honest(self, source: Letter, place: Place) -> Bool {
+spec fn Stack.is_honest(self, letter: Letter, place: Place) -> Bool {
   (every clipping in @questioned {
-    is_from(source, clipping) and clipping.mark.reads_as(@character) and clipping.passage == place
+    is_from(letter, clipping) and clipping.mark.reads_as(@character) and clipping.passage == place
   })
     and every clipping in @genuine {
-      is_from(source, clipping)
+      is_from(letter, clipping)
         and clipping.mark.reads_as(@character)
         and clipping.passage != place
-        and clipping.passage != source.forged
+        and clipping.passage != letter.forged
     }
 }
 
-spec fn Stack.is_complete(self, source: Letter, place: Place) -> Bool {
-  has_each(@questioned, source.postscripts[place], place, @character)
-    and has_each(@genuine, source.note, note_passage, @character)
-    and every other in 0..source.postscripts.size {
+spec fn Stack.is_complete(self, letter: Letter, place: Place) -> Bool {
+  has_each(@questioned, letter.postscripts[place], place, @character)
+    and has_each(@genuine, letter.note, note_passage, @character)
+    and every other in 0..letter.postscripts.size {
       other == place
-        or other == source.forged
-        or has_each(@genuine, source.postscripts[other], other, @character)
+        or other == letter.forged
+        or has_each(@genuine, letter.postscripts[other], other, @character)
     }
 }
 
-fn Stack.new(source: Letter, place: Place, character: u8) -> Stack {
+fn Stack.new(letter: Letter, place: Place, character: u8) -> Stack {
   claim result.character == character
-  claim result.is_honest(source, place)
-  claim result.is_complete(source, place)
+  claim result.is_honest(letter, place)
+  claim result.is_complete(letter, place)
   claim has_none_twice(result.questioned) and has_none_twice(result.genuine)
 
   // A questioned character always has something to be compared with.
   claim result.questioned.is_empty() or not result.genuine.is_empty()
 
-  var genuine = clip(source.note, note_passage, character)
-  for other, marks in source.postscripts {
-    if other != place and other != source.forged { genuine.append(clip(marks, other, character)) }
+  var genuine = clip(letter.note, note_passage, character)
+  for other, marks in letter.postscripts {
+    if other != place and other != letter.forged { genuine.append(clip(marks, other, character)) }
   }
 
-  Stack { character, questioned: clip(source.postscripts[place], place, character), genuine }
+  Stack { character, questioned: clip(letter.postscripts[place], place, character), genuine }
 }
 
 // A stack for each character of this postscript that shows the habit, with the commonest first.
-pub fn stacks(source: Letter, place: Place, habit: Habit) -> List<Stack> {
+pub fn stacks(letter: Letter, place: Place, habit: Habit) -> List<Stack> {
   claim never panics
-  claim every stack in result { stack.is_honest(source, place) }
-  claim every stack in result { stack.is_complete(source, place) }
+  claim every stack in result { stack.is_honest(letter, place) }
+  claim every stack in result { stack.is_complete(letter, place) }
   claim every stack in result {
     has_none_twice(stack.questioned) and has_none_twice(stack.genuine)
   }
@@ -115,7 +115,7 @@ pub fn stacks(source: Letter, place: Place, habit: Habit) -> List<Stack> {
   }
 
   claim every stack in result { habit.shows_in(stack.character) }
-  claim every mark in source.postscripts[place] {
+  claim every mark in letter.postscripts[place] {
     if mark.shows(habit) {
       any stack in result { stack.character == mark.character }
     }
@@ -123,10 +123,10 @@ pub fn stacks(source: Letter, place: Place, habit: Habit) -> List<Stack> {
 
   claim every i in 1..result.size { result[i - 1].questioned.size >= result[i].questioned.size }
 
-  all = habit.characters.bytes.map(character => Stack(source, place, character))
+  all = habit.characters.bytes.map(character => Stack(letter, place, character))
 
   // Each legible character of the line is in one of them.
-  prove every mark in source.postscripts[place] {
+  prove every mark in letter.postscripts[place] {
     if mark.shows(habit) {
       any stack in all {
         stack.character == mark.character and not stack.questioned.is_empty()
@@ -157,21 +157,21 @@ pub fn Stack.finding(self, habit: Habit, writer: Hand) -> Finding {
 }
 
 // What the light table says is true of the whole line, whichever of its stacks is on the glass.
-pub proof fn findings_are_true(source: Letter, place: Place, habit: Habit, stack: Stack) {
-  require stacks(source, place, habit).has(stack)
+pub proof fn findings_are_true(letter: Letter, place: Place, habit: Habit, stack: Stack) {
+  require stacks(letter, place, habit).has(stack)
 
   // A line that Silas wrote is never called unlike his.
-  claim if place != source.forged { stack.finding(habit, source.writer) == :normal }
-  claim every mark in source.postscripts[place] {
-    match stack.finding(habit, source.writer) {
-      :less => mark.form.level(habit) < source.writer.least(habit)
-      :normal => source.writer.is_normal(habit, mark)
-      :more => mark.form.level(habit) > source.writer.most(habit)
+  claim if place != letter.forged { stack.finding(habit, letter.writer) == :normal }
+  claim every mark in letter.postscripts[place] {
+    match stack.finding(habit, letter.writer) {
+      :less => mark.form.level(habit) < letter.writer.least(habit)
+      :normal => letter.writer.is_normal(habit, mark)
+      :more => mark.form.level(habit) > letter.writer.most(habit)
     }
   }
 
   // A habit is off in all of a line or in none of it, so one clipping speaks for the rest.
-  marks = source.postscripts[place]
-  prove stack.is_honest(source, place) and not stack.questioned.is_empty()
+  marks = letter.postscripts[place]
+  prove stack.is_honest(letter, place) and not stack.questioned.is_empty()
   prove marks.get(stack.questioned[0].index) == stack.questioned[0].mark
 }

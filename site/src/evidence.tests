@@ -45,22 +45,22 @@ test "there's always something to stack, and only the forger's unlearned habits 
   learned: Habit,
 ) {
   game = after_lessons(Game(seed, :vesper), [learned])
-  source = letter_of(game)
+  letter = letter_of(game)
   own = game.rivals().neighbor.usual
 
   for place in 0..postscript_count {
     for habit in Habit.all {
-      expected: Finding = if place != source.forged or habit == learned {
+      expected: Finding = if place != letter.forged or habit == learned {
         :normal
-      } else if own.level(habit) < source.writer.usual.level(habit) {
+      } else if own.level(habit) < letter.writer.usual.level(habit) {
         :less
       } else {
         :more
       }
 
-      found = stacks(source, place, habit)
+      found = stacks(letter, place, habit)
       expect not found.is_empty() and found.all(stack => not stack.genuine.is_empty())
-      expect found.all(stack => stack.finding(habit, source.writer) == expected)
+      expect found.all(stack => stack.finding(habit, letter.writer) == expected)
     }
   }
 }

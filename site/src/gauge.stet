@@ -4,9 +4,9 @@ import ./habit { Habit }
 import ./letter { Letter, Place }
 import ./report
 
-pub view Gauge(source: Letter, place: Place, habit: Habit, stack: Stack) {
-  live least = source.writer.least(habit)
-  live most = source.writer.most(habit)
+pub view Gauge(letter: Letter, place: Place, habit: Habit, stack: Stack) {
+  live least = letter.writer.least(habit)
+  live most = letter.writer.most(habit)
   live levels = stack.questioned.map(clipping => clipping.mark.form.level(habit)).sorted()
 
   <svg class="gauge" viewBox="-3 0 106 6" aria-hidden="true">

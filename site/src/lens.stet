@@ -8,27 +8,27 @@ import ./letter { Letter, Place, note_passage }
 pub const pane_room = 2
 
 // How many of the postscripts have this character.
-fn spread(source: Letter, character: u8) -> Int {
-  claim result == source.postscripts.count(marks => marks.any(mark => mark.reads_as(character)))
+fn spread(letter: Letter, character: u8) -> Int {
+  claim result == letter.postscripts.count(marks => marks.any(mark => mark.reads_as(character)))
 
-  source.postscripts.count(marks => marks.any(mark => mark.reads_as(character)))
+  letter.postscripts.count(marks => marks.any(mark => mark.reads_as(character)))
 }
 
 // The characters that the glass offers for a habit.
-pub fn characters(source: Letter, habit: Habit) -> List<u8> {
+pub fn characters(letter: Letter, habit: Habit) -> List<u8> {
   claim never panics
   claim every character: u8 {
-    result.has(character) == (habit.shows_in(character) and spread(source, character) > 0)
+    result.has(character) == (habit.shows_in(character) and spread(letter, character) > 0)
   }
 
   // Those in the most postscripts come first, with ties in alphabetical order.
   claim every i in 1..result.size {
-    (earlier, later) = (spread(source, result[i - 1]), spread(source, result[i]))
+    (earlier, later) = (spread(letter, result[i - 1]), spread(letter, result[i]))
     earlier > later or (earlier == later and result[i - 1] < result[i])
   }
 
-  offered = habit.characters.bytes.filter(character => spread(source, character) > 0)
-  offered.sorted_by(character => (-spread(source, character), character))
+  offered = habit.characters.bytes.filter(character => spread(letter, character) > 0)
+  offered.sorted_by(character => (-spread(letter, character), character))
 }
 
 // These are the passage's own marks, and are its first uses of the character, with none skipped.
@@ -43,38 +43,38 @@ spec fn are_first_uses(clippings: [Clipping], marks: [Mark], passage: Int, chara
 }
 
 // What a passage's pane shows.
-pub fn pane(source: Letter, passage: Int, character: u8) -> List<Clipping> {
+pub fn pane(letter: Letter, passage: Int, character: u8) -> List<Clipping> {
   require 0 <= passage <= 5
   claim never panics
-  claim result.size == min(2, source.passage(passage).count(mark => mark.reads_as(character)))
-  claim are_first_uses(result, source.passage(passage), passage, character)
-  claim every clipping in result { not source.passage(passage)[clipping.index].is_smudged }
+  claim result.size == min(2, letter.passage(passage).count(mark => mark.reads_as(character)))
+  claim are_first_uses(result, letter.passage(passage), passage, character)
+  claim every clipping in result { not letter.passage(passage)[clipping.index].is_smudged }
 
-  var uses = clip(source.passage(passage), passage, character)
+  var uses = clip(letter.passage(passage), passage, character)
   uses.truncate(min(pane_room, uses.size))
   uses
 }
 
 // What's on the tracing paper: every use of the character in the note, and nothing else.
-pub fn tracing(source: Letter, character: u8) -> List<Clipping> {
+pub fn tracing(letter: Letter, character: u8) -> List<Clipping> {
   claim never panics
-  claim result.size == source.note.count(mark => mark.reads_as(character))
-  claim are_first_uses(result, source.note, note_passage, character)
-  claim every clipping in result { not source.note[clipping.index].is_smudged }
+  claim result.size == letter.note.count(mark => mark.reads_as(character))
+  claim are_first_uses(result, letter.note, note_passage, character)
+  claim every clipping in result { not letter.note[clipping.index].is_smudged }
 
   // A sheet is never spent on a blank.
-  claim if spread(source, character) > 0 { not result.is_empty() }
+  claim if spread(letter, character) > 0 { not result.is_empty() }
 
-  clip(source.note, note_passage, character)
+  clip(letter.note, note_passage, character)
 }
 
 // Whichever habit is left to give the forgery away, the glass can show it.
-pub proof fn no_postscript_is_left_out(source: Letter, habit: Habit, place: Place) {
-  claim any character in characters(source, habit) { not pane(source, place, character).is_empty() }
+pub proof fn no_postscript_is_left_out(letter: Letter, habit: Habit, place: Place) {
+  claim any character in characters(letter, habit) { not pane(letter, place, character).is_empty() }
 
   // The line has a character that shows the habit, and that one is offered.
-  marks = source.postscripts[place]
+  marks = letter.postscripts[place]
   telling = marks.first_where(mark => mark.shows(habit)) else return
-  prove spread(source, telling.character) > 0
-  prove not pane(source, place, telling.character).is_empty()
+  prove spread(letter, telling.character) > 0
+  prove not pane(letter, place, telling.character).is_empty()
 }

@@ -40,11 +40,11 @@ test "for every habit, each postscript appears under some character" (
   neighbor: Neighbor,
   habit: Habit,
 ) {
-  source = letter_of(Game(seed, neighbor))
+  letter = letter_of(Game(seed, neighbor))
   for passage in 0..=note_passage {
-    shown = characters(source, habit).flat_map(character => pane(source, passage, character))
+    shown = characters(letter, habit).flat_map(character => pane(letter, passage, character))
     expect not shown.is_empty()
-    expect shown.all(clipping => source.passage(passage)[clipping.index] == clipping.mark)
+    expect shown.all(clipping => letter.passage(passage)[clipping.index] == clipping.mark)
   }
 }
 

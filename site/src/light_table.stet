@@ -12,12 +12,12 @@ const width = 420.0
 const piles_middle = 76.0
 const pile_spacing = 138.0
 
-pub view LightTable(source: Letter, place: Place, habit: Habit, stack: Stack) {
-  live genuine = stack.genuine.map(clipping => Specimen(source, clipping, habit))
-  live questioned = stack.questioned.map(clipping => Specimen(source, clipping, habit))
+pub view LightTable(letter: Letter, place: Place, habit: Habit, stack: Stack) {
+  live genuine = stack.genuine.map(clipping => Specimen(letter, clipping, habit))
+  live questioned = stack.questioned.map(clipping => Specimen(letter, clipping, habit))
   live frame = Frame.around(@genuine + @questioned, 116, 120)
 
-  <div class="glass stationery" class.innocent={place != source.forged}>
+  <div class="glass stationery" class.innocent={place != letter.forged}>
     <svg
       id="piles"
       viewBox="0 0 {width} 170"
@@ -43,7 +43,7 @@ pub view LightTable(source: Letter, place: Place, habit: Habit, stack: Stack) {
       </g>
       <text x={width / 2} y="162">"stacked"</text>
     </svg>
-    <Gauge source={source} place={place} habit={habit} stack={stack}/>
+    <Gauge letter={letter} place={place} habit={habit} stack={stack}/>
   </div>
 }
 

@@ -28,13 +28,13 @@ test "a lifted character takes off from its own place on the page" with test_tab
 
 test "stacked joins are inked in full, and all start from one spot" with test_tabs {
   game = skylight_game
-  source = letter_of(game)
+  letter = letter_of(game)
   tab = open_game(game)
   accuse(tab, 1)
   tab.click("Joins")
 
-  for i, clipping in evidence.stacks(source, 1, :joins)[0].questioned {
-    glyph = Specimen(source, clipping, :joins).glyph
+  for i, clipping in evidence.stacks(letter, 1, :joins)[0].questioned {
+    glyph = Specimen(letter, clipping, :joins).glyph
     lifted = ".questioned .together > :nth-child({i + 1})"
     expect tab.attribute(css("{lifted} .telling"), "d") == glyph.path_of(:joins)
     shift = number_after(tab.attribute(css(lifted), "transform"), "translate(", ")")

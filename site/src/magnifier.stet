@@ -52,7 +52,7 @@ view Comparison(game: Game, letter: Letter) {
       <div class="pane stationery of-note">
         <span class="caption">"Silas’s note"</span>
         <Enlargement
-          source={letter}
+          letter={letter}
           passage={note_passage}
           habit={play.habit}
           character={character}
@@ -111,7 +111,7 @@ view Postscript(letter: Letter, place: Place, character: u8, is_traced: Bool) {
     />
     <span class="caption">"Postscript " <span class="numeral">{place + 1}</span></span>
     <Enlargement
-      source={letter}
+      letter={letter}
       passage={place}
       habit={play.habit}
       character={character}

@@ -18,16 +18,16 @@ fn frame_for(character: u8, habit: Habit) -> Frame {
 }
 
 pub view Enlargement(
-  source: Letter,
+  letter: Letter,
   passage: Int,
   habit: Habit,
   character: u8,
   is_traced: Bool = false,
 ) {
   live frame = frame_for(character, habit)
-  live uses = lens.pane(source, passage, character).map(each => Specimen(source, each, habit))
-  live traced = if is_traced { lens.tracing(source, character) } else { [] }
-  live underlay = @traced.map(each => Specimen(source, each, habit))
+  live uses = lens.pane(letter, passage, character).map(each => Specimen(letter, each, habit))
+  live traced = if is_traced { lens.tracing(letter, character) } else { [] }
+  live underlay = @traced.map(each => Specimen(letter, each, habit))
 
   // However many of Silas's there are, together they stay fainter than the ink.
   live faintness = (0.45 / F64(max(1, @underlay.size)).sqrt()).round_to(2)

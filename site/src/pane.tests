@@ -62,12 +62,12 @@ test "each pane has the very strokes of its passage's first two uses, lit as on 
     with test_tabs {
   set_time_limit(120s)
   (habit, character) = each((Habit.slant, u8('t')), (Habit.loops, u8('l')), (Habit.joins, u8('u')))
-  source = letter_of(stocking_game)
+  letter = letter_of(stocking_game)
   tab = open_glass(stocking_game)
   choose_habit(tab, habit)
   choose_character(tab, character)
   for passage in 0..6 {
-    marks = source.passage(passage)
+    marks = letter.passage(passage)
     var shown = 0
     for index, mark in marks {
       if mark.character != character or shown == 2 { continue }
@@ -86,19 +86,19 @@ test "under each character lie the note's own strokes, lined up as on the light 
     with test_tabs {
   set_time_limit(120s)
   (habit, character) = each((Habit.tails, u8('y')), (Habit.joins, u8('u')))
-  source = letter_of(stocking_game)
+  letter = letter_of(stocking_game)
   tab = open_glass(stocking_game)
   trace_habit(tab, habit)
   choose_character(tab, character)
 
   // The light table's stack begins with the note's uses.
-  stack = evidence.stacks(source, 4, habit).first_where(each => each.character == character)
+  stack = evidence.stacks(letter, 4, habit).first_where(each => each.character == character)
   models = (stack else panic("no. 5 has a y and a u")).genuine.filter(each => each.passage == 5)
   uses = tab.count(css("label .use"))
   expect uses >= 3 and tab.count(css(".tracing > g")) == uses * models.size
   for i, clipping in models {
-    path = path_at(tab, on_paper(source.note, 5, clipping.index))
-    anchor = Specimen(source, clipping, habit).anchor
+    path = path_at(tab, on_paper(letter.note, 5, clipping.index))
+    anchor = Specimen(letter, clipping, habit).anchor
     placing = "scale({frame_for(character, habit).zoom}) translate({-anchor}) "
     model = ".use > .tracing:first-child > :nth-child({i + 1})[transform^=\"{placing}\"]"
     expect tab.count(css("{model} > .whole[d=\"{path}\"]")) == uses

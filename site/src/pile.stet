@@ -18,8 +18,8 @@ pub data Specimen {
   along: F64,
 }
 
-pub fn Specimen.new(source: Letter, clipping: Clipping, habit: Habit) -> Specimen {
-  word = script.word_up_to(source.passage(clipping.passage), clipping.index)
+pub fn Specimen.new(letter: Letter, clipping: Clipping, habit: Habit) -> Specimen {
+  word = script.word_up_to(letter.passage(clipping.passage), clipping.index)
   placed = word.characters.last() else panic("a word has a character")
   anchor = anchor_of(placed.glyph, habit)
   Specimen {

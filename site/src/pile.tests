@@ -2,9 +2,9 @@ import ./game { Game }
 import ./helpers/games { letter_of }
 
 test "every pile fits its frame, and its joins start from one spot" (seed: Int, habit: Habit) {
-  source = letter_of(Game(seed, :pruitt))
-  for stack in evidence.stacks(source, source.forged, habit) {
-    specimens = (stack.genuine + stack.questioned).map(each => Specimen(source, each, habit))
+  letter = letter_of(Game(seed, :pruitt))
+  for stack in evidence.stacks(letter, letter.forged, habit) {
+    specimens = (stack.genuine + stack.questioned).map(each => Specimen(letter, each, habit))
     frame = Frame.around(specimens, 100, 120)
     for specimen in specimens {
       for stroke in specimen.glyph.strokes {

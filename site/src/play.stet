@@ -47,7 +47,7 @@ pub live habit = @focus.habit else @current.unlearned().first() else Habit.slant
 pub live examined = if @focus.is_on_accused { @accused } else { @letter?.forged }
 
 pub live stacks = match (@letter, @accused, @examined) {
-  (some(source), some(_), some(place)) => evidence.stacks(source, place, @habit)
+  (some(letter), some(_), some(place)) => evidence.stacks(letter, place, @habit)
   else => []
 }
 
@@ -56,8 +56,8 @@ pub live stack =
 
 pub live is_glass_open = @focus.is_glass_open
 
-pub live offered_characters = if @letter is some(source) {
-  lens.characters(source, @habit)
+pub live offered_characters = if @letter is some(letter) {
+  lens.characters(letter, @habit)
 } else {
   []
 }

@@ -58,7 +58,7 @@ view Evidence(letter: Letter, accused: Place) {
   <div class="evidence">
     <LightTable
       key={(place, play.habit, stack.character)}
-      source={letter}
+      letter={letter}
       place={place}
       habit={play.habit}
       stack={stack}

@@ -30,24 +30,24 @@ fn drawings(marks: [Mark], character: u8) -> List<Text> {
 }
 
 test "the stacked characters are the very ones on the page" {
-  source = letter_of(skylight_game)
+  letter = letter_of(skylight_game)
   tab = open_game(skylight_game)
   accuse(tab, 1)
   tab.click("Loops")
   expect tab.texts(css("#piles text")) == ["Silas × 13", "No. 2 × 3", "stacked"]
 
-  genuine = [5, 0, 2, 3, 4].flat_map(passage => drawings(source.passage(passage), 'l'))
+  genuine = [5, 0, 2, 3, 4].flat_map(passage => drawings(letter.passage(passage), 'l'))
   for pile in [".apart", ".together"] {
     expect attributes(tab, ".genuine {pile}", " .whole", "d") == genuine
     expect attributes(tab, ".questioned {pile}", " .whole", "d")
-      == drawings(source.postscripts[1], 'l')
+      == drawings(letter.postscripts[1], 'l')
   }
 }
 
 test "the gauge and its figures give Silas's range and the forgery's measures" {
-  source = letter_of(skylight_game)
-  levels = source.postscripts[1].filter(mark => mark.character == 'l').map(mark => mark.form.loops)
-  expect (source.writer.usual.loops, levels) == (32, [66, 66, 70])
+  letter = letter_of(skylight_game)
+  levels = letter.postscripts[1].filter(mark => mark.character == 'l').map(mark => mark.form.loops)
+  expect (letter.writer.usual.loops, levels) == (32, [66, 66, 70])
 
   tab = open_game(skylight_game)
   accuse(tab, 1)
@@ -93,18 +93,18 @@ test "late in a game, the verdict names the real forgery and measures each habit
   set_time_limit(120s)
   (neighbor, seed) = each((Neighbor.finch, 3), (Neighbor.vesper, 4))
   game = after_lessons(after_miss(Game(seed, neighbor)), [:tails, :slant, :dots])
-  (source, own) = (letter_of(game), game.rivals().neighbor.usual)
-  (forged, innocent) = (source.forged + 1, (source.forged + 2) % 5 + 1)
+  (letter, own) = (letter_of(game), game.rivals().neighbor.usual)
+  (forged, innocent) = (letter.forged + 1, (letter.forged + 2) % 5 + 1)
   tab = open_game(game)
   accuse(tab, innocent - 1)
   expect tab.is_visible("{neighbor.called} got away with no. {forged}, and Posy loses heart.")
   expect tab.texts(css(".postscript:nth-of-type({forged}) .stamp")) == ["Forged"]
   expect tab.texts(css(".postscript:nth-of-type({innocent}) .stamp")) == ["Genuine"]
   expect tab.count(css(".stamp")) == 2
-  expect drawn_passage(tab, 5, source.note) == paths_of(source.note)
+  expect drawn_passage(tab, 5, letter.note) == paths_of(letter.note)
 
   for habit in Habit.all {
-    (theirs, his) = (own.level(habit), source.writer.usual.level(habit))
+    (theirs, his) = (own.level(habit), letter.writer.usual.level(habit))
     finding: Finding = if habit is :tails | :slant | :dots {
       :normal
     } else if theirs < his {
