@@ -249,7 +249,7 @@ It's all in site/src, with each file's tests and styles beside it. Give any new 
 | The rules | habit, hand, rivals, wording, rain, letter, game, lens, evidence, drill, farewell |
 | From marks to curves | alphabet, pen, curve, script, pile |
 | The state | play, double_click |
-| The views | app, courtyard, score, notebook, sheet, ink, magnifier, pane, verdict, light_table, gauge, report, practice, ending, new_game |
+| The views | app, courtyard, score, notebook, paper, ink, glass, pane, verdict, light_table, gauge, report, practice, ending, new_game |
 
 The page uses Stet's look, tabs, dialog and icons. It leaves extra/zoomable, because the handwriting
 wraps to the screen as text does, and a drag or a double click on it would fight with marking a line.

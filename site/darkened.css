@@ -57,7 +57,7 @@ body > .dark { color-scheme: only dark }
     border-image: linear-gradient(to top, currentColor 2px, transparent 0) 0 fill;
   }
 
-  button.glass:not(:focus-visible) {
+  button.open-glass:not(:focus-visible) {
     outline: 1px solid var(--brass);
     outline-offset: -1px;
   }

@@ -56,7 +56,7 @@ body {
 }
 
 /* The desk stays put under the glass, and has no scroll bar to take from its width. */
-:root:has(.magnifier) { overflow: hidden }
+:root:has(.glass) { overflow: hidden }
 
 .desk { grid-area: desk }
 
@@ -88,7 +88,7 @@ body {
 .stationery { --face: linear-gradient(var(--stock), var(--stock)) }
 
 .paper {
-  /* The two faint bands are where the sheet was folded in three. */
+  /* The two faint bands are where the paper was folded in three. */
   --folds: linear-gradient(
     transparent 31%, #6b4a140b 33.2%, #fff6 33.4%, transparent 36%,
     transparent 64%, #6b4a140b 66.5%, #fff6 66.7%, transparent 69%

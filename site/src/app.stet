@@ -1,12 +1,12 @@
 import ./courtyard { Courtyard }
 import ./double_click
 import ./ending { Ending }
-import ./magnifier { Magnifier }
+import ./glass { Glass }
 import ./notebook { Notebook }
+import ./paper { Paper }
 import ./play
 import ./practice { Practice }
 import ./score { Score }
-import ./sheet { Sheet }
 import ./verdict { Verdict }
 
 // No move is made without asking whether it's the second half of a double click.
@@ -26,7 +26,7 @@ view Page() {
     </header>
     if play.letter is some(letter) {
       if play.accused is none { <Notebook game={play.current} writer={letter.writer}/> }
-      <Sheet
+      <Paper
         key={(play.current.seed, play.current.round())}
         letter={letter}
         accused={play.accused}
@@ -34,7 +34,7 @@ view Page() {
       if play.accused is some(accused) {
         <Verdict game={play.current} letter={letter} accused={accused}/>
       } else if play.is_glass_open {
-        <Magnifier game={play.current} letter={letter}/>
+        <Glass game={play.current} letter={letter}/>
       }
     } else if play.current.stage is :practicing(habit) {
       <Practice game={play.current} habit={habit}/>

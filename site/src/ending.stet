@@ -27,7 +27,7 @@ pub view Ending(game: Game) {
         "Silas forgives you."
       }
     </p>
-    <p class="paper-used">
+    <p class="sheets-used">
       if game.sheets_used == 0 {
         "You used no tracing paper."
       } else {

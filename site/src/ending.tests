@@ -59,7 +59,7 @@ test "a win says how many sheets of tracing paper it took" {
   )
   var game = copy finch_game
   for habit in Habit.all[..habits] { game.trace(habit) }
-  expect open_game(after_lessons(game, Habit.all)).texts(css(".paper-used")) == [line]
+  expect open_game(after_lessons(game, Habit.all)).texts(css(".sheets-used")) == [line]
 }
 
 test "three mistakes lose, and a new game starts afresh" {

@@ -156,7 +156,7 @@ pub fn Stack.finding(self, habit: Habit, writer: Hand) -> Finding {
   }
 }
 
-// What the light table says is true of the whole line, whichever of its stacks is on the glass.
+// What the light table says is true of the whole line, whichever of its stacks is showing.
 pub proof fn findings_are_true(letter: Letter, place: Place, habit: Habit, stack: Stack) {
   require stacks(letter, place, habit).has(stack)
 

@@ -1,4 +1,4 @@
-.glass {
+.light-table {
   --face: radial-gradient(farthest-corner, #fffef9 45%, #f3e8cd);
   position: relative;
   z-index: 2;
@@ -16,9 +16,9 @@ svg {
   overflow: visible;
 }
 
-.glass :global(.genuine) { color: #2b4aa6 }
-.glass :global(.questioned) { color: var(--red-ink) }
-.glass.innocent :global(.questioned) { color: var(--green-ink) }
+.light-table :global(.genuine) { color: #2b4aa6 }
+.light-table :global(.questioned) { color: var(--red-ink) }
+.light-table.innocent :global(.questioned) { color: var(--green-ink) }
 
 text {
   fill: currentColor;
@@ -56,7 +56,7 @@ text {
 .flying { animation: fly 800ms cubic-bezier(0.55, 0, 0.25, 1) var(--delay) backwards }
 .together { animation: slide 450ms ease-in-out 950ms backwards }
 
-/* A character swells as it comes off the paper, and its ink thins as it crosses to the glass. */
+/* A character swells as it comes off the paper, and its ink thins as it crosses to the table. */
 @keyframes fly {
   from {
     --opacity: 3;

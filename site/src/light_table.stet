@@ -1,4 +1,5 @@
-// The lit glass on which matching characters are stacked: Silas's, the questioned ones, and both.
+// The light table, on which matching characters are stacked: Silas's, the questioned ones, and
+// both.
 import page
 import ./curve { Point, nib_transform }
 import ./evidence { Stack }
@@ -17,7 +18,7 @@ pub view LightTable(letter: Letter, place: Place, habit: Habit, stack: Stack) {
   live questioned = stack.questioned.map(clipping => Specimen(letter, clipping, habit))
   live frame = Frame.around(@genuine + @questioned, 116, 120)
 
-  <div class="glass stationery" class.innocent={place != letter.forged}>
+  <div class="light-table stationery" class.innocent={place != letter.forged}>
     <svg
       id="piles"
       viewBox="0 0 {width} 170"
@@ -92,11 +93,11 @@ data Takeoff { x: F64 = 0.0, y: F64 = 0.0, size: F64 = 1.0 }
 
 fn find_takeoff(specimen: Specimen, landing: Point, zoom: F64) -> Takeoff? {
   spot = try ink.locate(specimen.clipping.passage, specimen.word_start, specimen.along)
-  glass = try page.rect("#piles")
-  scale = glass.width / width
+  piles = try page.rect("#piles")
+  scale = piles.width / width
   Takeoff {
-    x: (spot.x - glass.x) / scale - landing.x,
-    y: (spot.y - glass.y) / scale - landing.y,
+    x: (spot.x - piles.x) / scale - landing.x,
+    y: (spot.y - piles.y) / scale - landing.y,
     size: spot.scale / scale / zoom,
   }
 }

@@ -16,13 +16,13 @@ test "a lifted character takes off from its own place on the page" with test_tab
   expect tab.count(css(".questioned .flying")) == 3
 
   // The forgery's first t begins its second word, "the".
-  (word, glass) = (tab.bounding_box(css("#word-1-5")), tab.bounding_box(css("#piles")))
-  scale = glass.width / 420.0
+  (word, piles) = (tab.bounding_box(css("#word-1-5")), tab.bounding_box(css("#piles")))
+  scale = piles.width / 420.0
   style = tab.attribute(css(".questioned .flying:first-child"), "style")
   pile_x = number_after(tab.attribute(css("#piles .questioned > g"), "transform"), "(", " ") + 138
   pile_y = (tab.attribute(css(".baseline"), "y1") else "").to_float() else panic("no baseline")
-  x = glass.x + (pile_x + number_after(style, "--x:", "px")) * scale
-  y = glass.y + (pile_y + number_after(style, "--y:", "px")) * scale
+  x = piles.x + (pile_x + number_after(style, "--x:", "px")) * scale
+  y = piles.y + (pile_y + number_after(style, "--y:", "px")) * scale
   expect x.is_near(word.x, 2) and y.is_near(word.y + word.height * 27 / 46, 1)
 }
 

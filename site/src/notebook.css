@@ -52,13 +52,13 @@
   font-style: italic;
 }
 
-.glass {
+.open-glass {
   border: 1px solid var(--brass);
   background: var(--panel);
   color: var(--lamp);
 }
 
-.glass:hover { background: var(--muted) }
+.open-glass:hover { background: var(--muted) }
 
 @media (max-width: 60rem) {
   .cards {

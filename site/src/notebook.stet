@@ -57,7 +57,7 @@ pub view Notebook(game: Game, writer: Hand) {
         some(habit) => "{hint(habit)}"
       }
     </p>
-    <button class="glass" aria-haspopup="dialog" on.click={play.open_glass()}>
+    <button class="open-glass" aria-haspopup="dialog" on.click={play.open_glass()}>
       <Icon name={icons.search}/>
       "Magnifying glass"
     </button>

@@ -1,4 +1,4 @@
-// The forger's practice sheet, which comes between one letter and the next.
+// The forger's night of practice, which comes between one letter and the next.
 import ./drill { Drill, attempt_count }
 import ./game { Game }
 import ./habit { Habit }

@@ -139,7 +139,7 @@ test "a save from before tracing paper has both sheets, and a lost game says how
   }
 
   expect tab.texts(css("#headline")) == ["Posy has closed her shutters."]
-  expect tab.texts(css(".paper-used")) == ["You used 1 sheet of tracing paper."]
+  expect tab.texts(css(".sheets-used")) == ["You used 1 sheet of tracing paper."]
 }
 
 test "a save with tracings that play couldn't have made gives way to a new game" {
@@ -178,5 +178,5 @@ test "on a phone, the glass alone finds Madame Vesper's last habit" {
   tab.click("“It was the joins!”")
   tab.click("See how it ends")
   expect tab.texts(css("#headline")) == ["Madame Vesper confesses."]
-  expect tab.texts(css(".paper-used")) == ["You used no tracing paper."]
+  expect tab.texts(css(".sheets-used")) == ["You used no tracing paper."]
 }

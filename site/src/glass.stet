@@ -8,8 +8,8 @@ import ./pane { Enlargement }
 import ./play
 import ./wording { postscript_count }
 
-pub view Magnifier(game: Game, letter: Letter) {
-  <dialog.Dialog class="magnifier" aria-labelledby="glass-title" on.close={play.close_glass()}>
+pub view Glass(game: Game, letter: Letter) {
+  <dialog.Dialog class="glass" aria-labelledby="glass-title" on.close={play.close_glass()}>
     <header>
       <h2 id="glass-title"><Icon name={icons.search}/>"Magnifying glass"</h2>
       <button class="link" on.click={play.close_glass()}>"Close"</button>
@@ -59,7 +59,7 @@ view Comparison(game: Game, letter: Letter) {
         />
       </div>
       for place in 0..postscript_count {
-        <Postscript
+        <PostscriptPane
           letter={letter}
           place={place}
           character={character}
@@ -100,7 +100,7 @@ view TracingPaper(game: Game) {
   </span>
 }
 
-view Postscript(letter: Letter, place: Place, character: u8, is_traced: Bool) {
+view PostscriptPane(letter: Letter, place: Place, character: u8, is_traced: Bool) {
   <label class="pane stationery">
     <input
       type="radio"

@@ -1,5 +1,5 @@
 /* The glass has a brass rim. It takes the window's height, and the panes share what's left of it. */
-.magnifier {
+.glass {
   display: grid;
   grid-template: auto auto auto 1fr / minmax(0, 1fr);
   gap: 0.6rem;
@@ -225,7 +225,7 @@ footer button {
 
 /* On a phone it fills the window, since two characters need all of half its width. */
 @media (max-width: 40rem) {
-  .magnifier {
+  .glass {
     gap: 0.45rem;
     width: 100vw;
     height: 100dvh;

@@ -1,4 +1,4 @@
-// The letter itself, on which the player marks a suspect and accuses it.
+// The paper that the letter is written on, where the player marks a suspect and accuses it.
 import ./hand { Hand, transcript }
 import ./ink { Passage, Spotlight }
 import ./letter { Letter, Place, note_passage }
@@ -6,7 +6,7 @@ import ./pen
 import ./play
 import ./wording { postscript_count }
 
-pub view Sheet(letter: Letter, accused: Place?) {
+pub view Paper(letter: Letter, accused: Place?) {
   <form class="desk" on.submit={play.accuse()}>
     <article class="paper stationery" aria-label="The letter">
       <div class="writing" class.judged={accused is not none} style.--fit={fit(letter.writer)}>
