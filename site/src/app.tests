@@ -1,9 +1,9 @@
 import test_tabs { BrowserTab, css, open_tab }
 import ./game { Game }
 import ./habit { Habit }
-import ./helpers/clicks { accuse, open_game, postscript }
+import ./helpers/clicks { accuse, open_game, passage_of, postscript }
 import ./helpers/games { after_lessons, at_practice, letter_of, skylight_game, stocking_game }
-import ./helpers/readings { drawn_passage, paths_of }
+import ./helpers/readings { drawn_in, paths_of }
 
 with test_tabs
 
@@ -16,9 +16,9 @@ test "each passage is drawn from its own marks, and can be read aloud" {
   game = skylight_game
   letter = letter_of(game)
   tab = open_game(game)
-  expect drawn_passage(tab, 5, letter.note) == paths_of(letter.note)
+  expect drawn_in(tab, passage_of(5)) == paths_of(letter.note)
   for place, marks in letter.postscripts {
-    expect drawn_passage(tab, place, marks) == paths_of(marks)
+    expect drawn_in(tab, passage_of(place)) == paths_of(marks)
   }
 
   expect tab.name_of(css(".note .passage")).ends_with(", Silas")

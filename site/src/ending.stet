@@ -41,9 +41,9 @@ pub view Ending(game: Game) {
     <div class="paper stationery">
       <div class="writing">
         <div class="note" class.confession={game.is_won()}>
-          <Passage marks={@farewell.note} name={1}/>
+          <Passage marks={@farewell.note}/>
         </div>
-        <div class="last-word"><Passage marks={@farewell.postscript} name={0}/></div>
+        <div class="last-word"><Passage marks={@farewell.postscript}/></div>
       </div>
     </div>
   </article>

@@ -1,7 +1,7 @@
 // Finds the matching characters to lift out of the page and stack.
 import ./habit { Habit }
 import ./hand { Hand, Mark }
-import ./letter { Letter, Place, betrays, imitates, note_passage }
+import ./letter { Letter, Place, note_passage }
 
 // A character that's lifted out, and where it came from.
 pub data Clipping { passage: Int, index: Int, mark: Mark }

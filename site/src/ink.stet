@@ -17,8 +17,9 @@ pub fn Spotlight.on(habit: Habit) -> Spotlight {
   Spotlight { habit, characters: habit.characters.bytes }
 }
 
-// `name` tells this passage's words from the others on the page.
-pub view Passage(marks: [Mark], name: Int, spotlight: Spotlight? = none) {
+// One of the letter's passages is given its `number`, so that `locate` can find its words. No other
+// handwriting has one.
+pub view Passage(marks: [Mark], number: Int? = none, spotlight: Spotlight? = none) {
   live paragraphs = script.paragraphs(marks)
 
   <span
@@ -30,21 +31,21 @@ pub view Passage(marks: [Mark], name: Int, spotlight: Spotlight? = none) {
     for i, words in @paragraphs key i {
       <span class="paragraph">
         for word in words {
-          <Written word={word} name={name} spotlight={spotlight}/>
+          <Written word={word} passage={number} spotlight={spotlight}/>
         }
       </span>
     }
   </span>
 }
 
-view Written(word: Word, name: Int, spotlight: Spotlight?) {
+view Written(word: Word, passage: Int?, spotlight: Spotlight?) {
   live width = (word.width + word_space).round_to(1)
 
   // No writer keeps exactly to the line.
   live bounce = F64(word.characters[0].mark.swell) / 80.0
 
   <svg
-    id="word-{name}-{word.start}"
+    id={passage.map(number => word_id(number, word.start))}
     class.smudged={word.characters[0].mark.is_smudged}
     viewBox="0 {-above_baseline} {@width} {line_height}"
     style.width="{@width / 10.0}em"
@@ -67,14 +68,16 @@ view Written(word: Word, name: Int, spotlight: Spotlight?) {
   </svg>
 }
 
+fn word_id(passage: Int, word_start: Int) -> HtmlName { "word-{passage}-{word_start}" }
+
 fn placement(placed: Placed) -> Text { "translate({placed.x.round_to(2)}) {nib_transform}" }
 
 // A spot in the window, and how many pixels one of the alphabet's units covers there.
 pub data Spot { x: F64, y: F64, scale: F64 }
 
 // Finds the spot that's this far along a word's baseline.
-pub fn locate(name: Int, word_start: Int, along: F64) -> Spot? {
-  box = try page.rect("#word-{name}-{word_start}")
+pub fn locate(passage: Int, word_start: Int, along: F64) -> Spot? {
+  box = try page.rect("#{word_id(passage, word_start)}")
   scale = box.height / line_height
   Spot { x: box.x + along * scale, y: box.y + above_baseline * scale, scale }
 }

@@ -4,7 +4,6 @@ import ./game { Game }
 import ./habit { Habit }
 import ./hand { Hand, Mark }
 import ./ink { Passage, Spotlight }
-import ./letter { note_passage }
 import ./play
 
 table sample_word(habit: Habit) -> Str {
@@ -74,7 +73,7 @@ view Card(habit: Habit, writer: Hand, is_copied: Bool) {
     aria-pressed={play.studied == habit}
     on.click={play.look_at(if play.studied == habit { none } else { habit })}
   >
-    <Passage marks={@sample} name={note_passage + 1 + Int(habit)} spotlight={Spotlight.on(habit)}/>
+    <Passage marks={@sample} spotlight={Spotlight.on(habit)}/>
     <span class="title">{habit.title}</span>
     if is_copied { <span class="ribbon">"copied"</span> }
   </button>

@@ -1,7 +1,7 @@
 import test_tabs { BrowserTab, css }
 import ./helpers/clicks { accuse, open_game, switch_to }
 import ./helpers/games { after_lessons, innocent_place, letter_of, skylight_game }
-import ./helpers/readings { drawn_passage, paths_of }
+import ./helpers/readings { drawn_in, paths_of }
 
 with test_tabs
 
@@ -43,7 +43,7 @@ test "the cards are in Silas's usual hand, and say which habits have been copied
 
   usual = skylight_game.rivals().writer.usual
   bell = "bell".bytes.map(character => Mark { character, form: usual })
-  expect drawn_passage(tab, 7, bell) == paths_of(bell)
+  expect drawn_in(tab, ".cards > :nth-child(2)") == paths_of(bell)
 }
 
 test "the light table exposes the difference even if the last card studied was a copied one" {

@@ -11,7 +11,7 @@ pub view Paper(letter: Letter, accused: Place?) {
     <article class="paper stationery" aria-label="The letter">
       <div class="writing" class.judged={accused is not none} style.--fit={fit(letter.writer)}>
         <div class="note">
-          <Passage marks={letter.note} name={note_passage} spotlight={spotlight_for(note_passage)}/>
+          <Passage marks={letter.note} number={note_passage} spotlight={spotlight_for(note_passage)}/>
         </div>
         <fieldset disabled={accused is not none} aria-label="Postscripts">
           for place in 0..postscript_count {
@@ -52,7 +52,7 @@ view Postscript(letter: Letter, place: Place, accused: Place?) {
     />
     <span class="numeral" aria-hidden="true">{place + 1}</span>
     <span class="line">
-      <Passage marks={letter.postscripts[place]} name={place} spotlight={spotlight_for(place)}/>
+      <Passage marks={letter.postscripts[place]} number={place} spotlight={spotlight_for(place)}/>
       if @is_forged {
         <strong class="stamp">"Forged"</strong>
       } else if @is_cleared {

@@ -1,10 +1,7 @@
 import json
 import test_tabs { BrowserTab, css, open_tab }
 import ./helpers/clicks { open_game, open_save, postscript, switch_to }
-import ./helpers/games {
-  accused_at, accused_rightly, accused_wrongly, after_lessons, after_miss, at_practice,
-  innocent_place, letter_of, skylight_game,
-}
+import ./helpers/games { accused_at, accused_rightly, accused_wrongly, after_lessons, after_miss, at_practice, innocent_place, letter_of, skylight_game }
 import ./helpers/readings { hearts, saved_game }
 
 with test_tabs

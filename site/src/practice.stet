@@ -1,5 +1,5 @@
 // The forger's night of practice, which comes between one letter and the next.
-import ./drill { Drill, attempt_count }
+import ./drill { Drill }
 import ./game { Game }
 import ./habit { Habit }
 import ./ink { Passage }
@@ -34,12 +34,12 @@ pub view Practice(game: Game, habit: Habit) {
       <div class="writing">
         <figure class="model">
           <figcaption>"Silas’s {habit.name}, from a scrap in the gutter"</figcaption>
-          <Passage marks={@drill.model} name={attempt_count}/>
+          <Passage marks={@drill.model}/>
         </figure>
         for i, marks in @drill.attempts key i {
           <figure class="attempt" style.--attempt={i}>
             <figcaption>{hours[i]}</figcaption>
-            <Passage marks={marks} name={i}/>
+            <Passage marks={marks}/>
           </figure>
         }
       </div>

@@ -2,7 +2,7 @@ import test_tabs { BrowserTab, css }
 import ./drill { Drill }
 import ./helpers/clicks { accuse, open_game, open_save }
 import ./helpers/games { after_lessons, at_practice, letter_of, skylight_game }
-import ./helpers/readings { drawn_passage, paths_of }
+import ./helpers/readings { drawn_in, paths_of }
 
 with test_tabs
 
@@ -37,8 +37,10 @@ test "the practice sheet shows the model and each attempt, and survives a reload
   game = at_practice(skylight_game, :dots)
   drill = Drill(game, :dots)
   tab = open_game(game)
-  expect drawn_passage(tab, 4, drill.model) == paths_of(drill.model)
-  for i, marks in drill.attempts { expect drawn_passage(tab, i, marks) == paths_of(marks) }
+  expect drawn_in(tab, ".model") == paths_of(drill.model)
+  for i, marks in drill.attempts {
+    expect drawn_in(tab, ".attempt:nth-child({i + 2})") == paths_of(marks)
+  }
 }
 
 fn open_practice(learned: Str) -> BrowserTab {

@@ -5,10 +5,10 @@ import ./habit { Habit }
 import ./hand
 import ./helpers/clicks {
   accuse, accuse_from_glass, choose_character, choose_habit, open_game, open_glass, open_save,
-  pane_of, postscript, trace_habit,
+  pane_of, passage_of, postscript, trace_habit,
 }
 import ./helpers/games { letter_of, rain_after_lessons, rain_after_misses }
-import ./helpers/readings { drawn_passage, glass_state, hearts, pane_counts, paths_of, sheets }
+import ./helpers/readings { drawn_in, glass_state, hearts, pane_counts, paths_of, sheets }
 import ./script
 
 with test_tabs
@@ -27,16 +27,12 @@ const passages: List<Text> = [
     + "forgive not a single one of them. Yours, Silas",
 ]
 
-fn passage(number: Int) -> Text {
-  if number == 5 { ".note .passage" } else { ".postscript:nth-of-type({number + 1}) .passage" }
-}
-
 fn expect_smudges(tab: BrowserTab) {
   expect tab.count(css(".smudged")) == 2 and tab.count(css(".smudged:is({have}, {getting})")) == 2
 }
 
 fn expect_all_words(tab: BrowserTab) {
-  expect List.filled_by(6, number => tab.name_of(css(passage(number)))) == passages
+  expect List.filled_by(6, number => tab.name_of(css(passage_of(number)))) == passages
 }
 
 test "a rainy letter has two smudges, and is still drawn and read aloud in full" {
@@ -46,7 +42,7 @@ test "a rainy letter has two smudges, and is still drawn and read aloud in full"
   expect_all_words(tab)
   for number in 0..6 {
     dry = letter.passage(number).map(mark => hand.Mark { ..mark, is_smudged: false })
-    expect drawn_passage(tab, number, dry) == paths_of(dry)
+    expect drawn_in(tab, passage_of(number)) == paths_of(dry)
   }
 }
 
@@ -76,7 +72,7 @@ test "each card lights all that it would on a dry letter, but for the smudged wo
     expect tab.count(css(".smudged .lit")) == 0
     for number, words in passages {
       legible = words.replace("have", "").replace("getting", "")
-      expect tab.count(css("{passage(number)} .lit"))
+      expect tab.count(css("{passage_of(number)} .lit"))
         == legible.bytes.count(character => habit.shows_in(character))
     }
   }

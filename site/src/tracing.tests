@@ -1,12 +1,9 @@
 // Tracing paper, as a player meets it in the glass, in the save and in the endings.
 import test_tabs { BrowserTab, css, open_tab }
 import ./habit { Habit }
-import ./helpers/clicks {
-  accuse, accuse_from_glass, choose_character, choose_habit, open_game, open_glass, open_save,
-  pane_of, switch_to, trace_habit,
-}
+import ./helpers/clicks { accuse, accuse_from_glass, choose_character, choose_habit, open_game, open_glass, open_save, pane_of, passage_of, switch_to, trace_habit }
 import ./helpers/games { after_lessons, after_miss, innocent_place, letter_of, stocking_game }
-import ./helpers/readings { drawn_passage, glass_state, hearts, pane_counts, paths_of, sheets }
+import ./helpers/readings { drawn_in, glass_state, hearts, pane_counts, paths_of, sheets }
 
 with test_tabs
 
@@ -44,7 +41,7 @@ test "a sheet traces every character of one habit, and outlasts a reload" {
   expect underlays(tab) == [0, 8, 4, 4, 8, 8] and hearts(tab) == "3 of 3 hearts left"
   expect_left(tab, "1 sheet")
   forgery = letter_of(stocking_game).postscripts[4]
-  expect drawn_passage(tab, 4, forgery) == paths_of(forgery)
+  expect drawn_in(tab, passage_of(4)) == paths_of(forgery)
 }
 
 test "a character that shows two habits is traced only for the one that was paid for" {

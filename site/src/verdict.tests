@@ -2,9 +2,9 @@ import test_tabs { BrowserTab, css }
 import ./evidence { Finding }
 import ./game { Game }
 import ./hand { Mark }
-import ./helpers/clicks { accuse, open_game }
+import ./helpers/clicks { accuse, open_game, passage_of }
 import ./helpers/games { after_lessons, after_miss, letter_of, skylight_game }
-import ./helpers/readings { drawn_passage, paths_of }
+import ./helpers/readings { drawn_in, paths_of }
 import ./rivals { Neighbor }
 
 with test_tabs
@@ -101,7 +101,7 @@ test "late in a game, the verdict names the real forgery and measures each habit
   expect tab.texts(css(".postscript:nth-of-type({forged}) .stamp")) == ["Forged"]
   expect tab.texts(css(".postscript:nth-of-type({innocent}) .stamp")) == ["Genuine"]
   expect tab.count(css(".stamp")) == 2
-  expect drawn_passage(tab, 5, letter.note) == paths_of(letter.note)
+  expect drawn_in(tab, passage_of(5)) == paths_of(letter.note)
 
   for habit in Habit.all {
     (theirs, his) = (own.level(habit), letter.writer.usual.level(habit))

@@ -21,6 +21,11 @@ pub fn switch_to(tab: BrowserTab, game: Game) {
   tab.reload()
 }
 
+// The selector of a passage on the paper. Passages 0 to 4 are the postscripts, and 5 is the note.
+pub fn passage_of(number: Int) -> Text {
+  if number == 5 { ".note .passage" } else { ".postscript:nth-of-type({number + 1}) .passage" }
+}
+
 pub fn postscript(place: Int) -> Text { css(".postscript:nth-of-type({place + 1}) input") }
 
 // This reads the letter first, or its click would be taken for a repeat of the last accusation's.

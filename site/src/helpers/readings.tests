@@ -19,13 +19,25 @@ pub fn paths_of(marks: [Mark]) -> List<Text> {
   words.flat_map(word => word.characters.map(placed => placed.glyph.path()))
 }
 
-// The `d` of each path in a passage. Passages 0 to 4 are the postscripts, and 5 is the note.
-pub fn drawn_passage(tab: BrowserTab, name: Int, marks: [Mark]) -> List<Text> {
+// The selector of each word of the handwriting that's inside this element.
+pub fn words_in(tab: BrowserTab, selector: Str) -> List<Text> {
+  var words = List<Text>()
+  for row in 1..=tab.count(css("{selector} .paragraph")) {
+    paragraph = "{selector} .paragraph:nth-child({row})"
+    for nth in 1..=tab.count(css("{paragraph} > svg")) {
+      words.push("{paragraph} > svg:nth-child({nth})")
+    }
+  }
+
+  words
+}
+
+// The paths that it's drawn as.
+pub fn drawn_in(tab: BrowserTab, selector: Str) -> List<Text> {
   var drawn = List<Text>()
-  for word in script.paragraphs(marks).flat_map(words => copy words) {
-    for nth in 1..=tab.count(css("#word-{name}-{word.start} .ink")) {
-      path = css("#word-{name}-{word.start} .ink:nth-of-type({nth})")
-      drawn.push(tab.attribute(path, "d") else "")
+  for word in words_in(tab, selector) {
+    for nth in 1..=tab.count(css("{word} .ink")) {
+      drawn.push(tab.attribute(css("{word} .ink:nth-of-type({nth})"), "d") else "")
     }
   }
 
