@@ -45,10 +45,6 @@
   --border: var(--edge);
 }
 
-/* These are declared as numbers so that a character's flight to the light table can ease them. */
-@property --opacity { syntax: "<number>"; inherits: true; initial-value: 1 }
-@property --nib { syntax: "<number>"; inherits: true; initial-value: 1 }
-
 body {
   background: radial-gradient(120rem 60rem at 75% -10%, #3a2d50, var(--night) 70%) var(--night);
   color: var(--moonlight);

@@ -32,27 +32,6 @@ text {
   stroke-dasharray: 2 4;
 }
 
-/* The part that shows the habit is inked fully, and the rest of the character is faint. */
-.whole,
-.telling {
-  fill: none;
-  stroke: currentColor;
-  stroke-width: var(--nib);
-  stroke-linecap: round;
-  stroke-linejoin: round;
-}
-
-.whole { stroke-opacity: calc(var(--opacity) * 0.3) }
-
-@media (forced-colors: active) {
-  .whole { stroke-opacity: calc(var(--opacity) * 0.5) }
-}
-
-.telling {
-  stroke-opacity: var(--opacity);
-  stroke-width: calc(var(--nib) * 1.25);
-}
-
 .flying { animation: fly 800ms cubic-bezier(0.55, 0, 0.25, 1) var(--delay) backwards }
 .together { animation: slide 450ms ease-in-out 950ms backwards }
 

@@ -1,12 +1,13 @@
 // The light table, on which matching characters are stacked: Silas's, the questioned ones, and
 // both.
 import page
-import ./curve { Point, nib_transform }
+import ./curve { Point }
 import ./evidence { Stack }
 import ./gauge { Gauge }
 import ./habit { Habit }
 import ./ink
 import ./letter { Letter, Place }
+import ./lifted { Lifted }
 import ./pile { Frame, Specimen }
 
 const width = 420.0
@@ -100,11 +101,4 @@ fn find_takeoff(specimen: Specimen, landing: Point, zoom: F64) -> Takeoff? {
     y: (spot.y - piles.y) / scale - landing.y,
     size: spot.scale / scale / zoom,
   }
-}
-
-pub view Lifted(specimen: Specimen, zoom: F64, habit: Habit) {
-  <g transform="scale({zoom}) translate({-specimen.anchor}) {nib_transform}">
-    <path class="whole" d={specimen.glyph.path()}/>
-    <path class="telling" d={specimen.glyph.path_of(habit)}/>
-  </g>
 }

@@ -2,7 +2,7 @@
 import ./habit { Habit }
 import ./lens
 import ./letter { Letter }
-import ./light_table { Lifted }
+import ./lifted { Lifted }
 import ./pile { Frame, Specimen }
 
 const width = 180.0
