@@ -178,26 +178,10 @@ input {
   color: white;
 }
 
-footer {
-  display: flex;
-  flex-flow: row nowrap;
-  align-items: center;
-  justify-content: end;
+.bar {
   gap: 0.75rem;
   margin: 0;
   padding: 0;
-  border: 0;
-}
-
-footer p {
-  margin: 0;
-  color: var(--haze);
-  font-style: italic;
-}
-
-footer button {
-  flex: none;
-  min-width: 8.5rem;
 }
 
 .trace:enabled {
@@ -236,8 +220,8 @@ footer button {
 
   header { padding-inline: 0.3rem }
   h2 { font-size: 1.15rem }
-  footer { gap: 0.5rem }
-  footer button { min-width: min(8.25rem, 35vw); padding-inline: 0.4rem }
+  .bar { gap: 0.5rem }
+  .bar :global(button) { min-width: min(8.25rem, 35vw); padding-inline: 0.4rem }
 
   form { gap: 0.45rem }
 

@@ -1,6 +1,7 @@
 // The magnifying glass, which sets like beside like before an accusation.
 import icons { Icon }
 import widgets/dialog
+import ./accuse_bar { AccuseBar }
 import ./game { Game }
 import ./habit { Habit }
 import ./letter { Letter, Place, note_passage }
@@ -67,15 +68,7 @@ view Comparison(game: Game, letter: Letter) {
         />
       }
     </fieldset>
-    <footer>
-      <TracingPaper game={game}/>
-      if play.suspect is some(place) {
-        <p class="wide-only">"Sure? A wrong accusation costs a heart."</p>
-        <button class="primary accuse">"Accuse no. {place + 1}"</button>
-      } else {
-        <button class="accuse" disabled>"Accuse"</button>
-      }
-    </footer>
+    <AccuseBar class="bar" is_brief={true}><TracingPaper game={game}/></AccuseBar>
   </form>
 }
 

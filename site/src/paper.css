@@ -39,7 +39,7 @@ input {
   margin: 0;
   opacity: 0;
   cursor: pointer;
-  /* The keys scroll a line clear of the footer, which sticks to the bottom of the window. */
+  /* The keys scroll a line clear of the Accuse bar, which sticks to the bottom of the window. */
   scroll-margin-bottom: 6rem;
 }
 
@@ -104,33 +104,17 @@ input:disabled { cursor: default }
   from { scale: 2.6; translate: -80% 0; opacity: 0 }
 }
 
-footer {
-  display: flex;
-  flex-wrap: nowrap;
-  align-items: center;
-  justify-content: end;
+.bar {
   gap: 1rem;
   margin: 0.4rem 0 0;
   padding: 0.5rem 0.75rem;
-  border: 0;
   border-radius: 0.6rem;
 }
 
 /* The button follows a marked line down a small screen. */
-footer.ready {
+.bar.ready {
   position: sticky;
   bottom: 0.4rem;
   z-index: 2;
   background: var(--panel);
-}
-
-footer p {
-  margin: 0;
-  color: var(--haze);
-  font-style: italic;
-}
-
-footer button {
-  flex: none;
-  min-width: 8.5rem;
 }

@@ -1,4 +1,5 @@
 // The paper that the letter is written on, where the player marks a suspect and accuses it.
+import ./accuse_bar { AccuseBar }
 import ./hand { Hand, transcript }
 import ./ink { Passage, Spotlight }
 import ./letter { Letter, Place, note_passage }
@@ -20,17 +21,7 @@ pub view Paper(letter: Letter, accused: Place?) {
         </fieldset>
       </div>
     </article>
-    if accused is none {
-      <footer class.ready={play.suspect is not none}>
-        if play.suspect is some(place) {
-          <p>"Sure? A wrong accusation costs a heart."</p>
-          <button class="primary">"Accuse no. {place + 1}"</button>
-        } else {
-          <p>"Pick the postscript that Silas didn’t write."</p>
-          <button disabled>"Accuse"</button>
-        }
-      </footer>
-    }
+    if accused is none { <AccuseBar class="bar" class.ready={play.suspect is not none}/> }
   </form>
 }
 
