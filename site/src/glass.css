@@ -140,42 +140,25 @@ fieldset {
 
 .of-note .caption { color: var(--ink) }
 
-.numeral {
+/* Its ring is a shadow, so the caption is no taller than the note's. */
+.caption :global(.numeral) {
   display: inline-block;
   width: 1.25rem;
-  border-radius: 50%;
-  box-shadow: inset 0 0 0 1px #6f604966;
+  box-shadow: inset 0 0 0 1px var(--ring);
   font-style: normal;
   text-align: center;
 }
 
-/* The radio button is unseen, and covers its pane. */
-input {
-  position: absolute;
-  inset: 0;
-  z-index: 1;
-  width: 100%;
-  height: 100%;
-  margin: 0;
-  opacity: 0;
-  cursor: pointer;
-}
+.pane:has(:global(input:hover)) { box-shadow: 0 0 0 2px var(--brass) }
 
-.pane:has(input:hover) { box-shadow: 0 0 0 2px var(--brass) }
-
-.pane:has(input:checked) {
+.pane:has(:global(input:checked)) {
   --face: radial-gradient(farthest-corner, #fff3cd 45%, #f2d28a);
   box-shadow: 0 0 0 3px var(--rose);
 }
 
-.pane:has(:focus-visible) {
+.pane:has(:global(:focus-visible)) {
   outline: 2px solid var(--moonlight);
   outline-offset: 3px;
-}
-
-:checked + .caption .numeral {
-  background: var(--red-ink);
-  color: white;
 }
 
 .bar {

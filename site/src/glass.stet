@@ -7,6 +7,7 @@ import ./habit { Habit }
 import ./letter { Letter, Place, note_passage }
 import ./pane { Enlargement }
 import ./play
+import ./suspect { Numeral, Suspect }
 import ./wording { postscript_count }
 
 pub view Glass(game: Game, letter: Letter) {
@@ -94,15 +95,8 @@ view TracingPaper(game: Game) {
 }
 
 view PostscriptPane(letter: Letter, place: Place, character: u8, is_traced: Bool) {
-  <label class="pane stationery">
-    <input
-      type="radio"
-      name="pane"
-      aria-label="Postscript {place + 1}"
-      checked={play.suspect == place}
-      on.change={play.mark_suspect(place)}
-    />
-    <span class="caption">"Postscript " <span class="numeral">{place + 1}</span></span>
+  <Suspect class="pane stationery" place={place} group="pane" spoken="Postscript {place + 1}">
+    <span class="caption">"Postscript " <Numeral place={place}/></span>
     <Enlargement
       letter={letter}
       passage={place}
@@ -110,5 +104,5 @@ view PostscriptPane(letter: Letter, place: Place, character: u8, is_traced: Bool
       character={character}
       is_traced={is_traced}
     />
-  </label>
+  </Suspect>
 }

@@ -16,7 +16,6 @@ fieldset {
 .postscript {
   --wait: 1.3s;
   --pace: 18ms;
-  position: relative;
   display: grid;
   grid-template-columns: auto minmax(0, 1fr);
   align-items: start;
@@ -29,52 +28,32 @@ fieldset {
   transition: background-color 150ms, color 400ms;
 }
 
-/* The radio button is unseen, and covers its line. */
-input {
-  position: absolute;
-  inset: 0;
-  z-index: 1;
-  width: 100%;
-  height: 100%;
-  margin: 0;
-  opacity: 0;
-  cursor: pointer;
-  /* The keys scroll a line clear of the Accuse bar, which sticks to the bottom of the window. */
-  scroll-margin-bottom: 6rem;
-}
+/* The keys scroll a line clear of the Accuse bar, which sticks to the bottom of the window. */
+.postscript :global(input) { scroll-margin-bottom: 6rem }
 
-input:disabled { cursor: default }
-
-.numeral {
+.postscript :global(.numeral) {
   display: grid;
   place-items: center;
   width: 1.6em;
   height: 1.6em;
   margin-top: 0.9em;
-  border: 1px solid #6f604966;
-  border-radius: 50%;
-  color: var(--pencil);
+  border: 1px solid var(--ring);
   font-size: 1.25em;
   line-height: 1;
 }
 
-.postscript:has(:enabled:hover) { background: #d9a84022 }
-.postscript:has(:enabled:checked) { background: #edb94352 }
-.postscript:has(:focus-visible) { outline: 2px solid var(--pencil) }
+.postscript :global(:checked + .numeral) { border-color: transparent }
+
+.postscript:has(:global(:enabled:hover)) { background: #d9a84022 }
+.postscript:has(:global(:enabled:checked)) { background: #edb94352 }
+.postscript:has(:global(:focus-visible)) { outline: 2px solid var(--pencil) }
 
 @media (forced-colors: active) {
-  .postscript:has(:enabled:checked) { box-shadow: inset 0 0 0 2px var(--red-ink) }
-}
-
-:checked + .numeral {
-  border-color: transparent;
-  background: var(--red-ink);
-  color: white;
+  .postscript:has(:global(:enabled:checked)) { box-shadow: inset 0 0 0 2px var(--red-ink) }
 }
 
 .forged { color: var(--red-ink) }
-.cleared { color: var(--green-ink) }
-.cleared .numeral { background: var(--green-ink) }
+.cleared { --mark: var(--green-ink); color: var(--green-ink) }
 
 /* A stamp wraps as one more word would, so it never lands on the handwriting. */
 .line {

@@ -5,6 +5,7 @@ import ./ink { Passage, Spotlight }
 import ./letter { Letter, Place, note_passage }
 import ./pen
 import ./play
+import ./suspect { Numeral, Suspect }
 import ./wording { postscript_count }
 
 pub view Paper(letter: Letter, accused: Place?) {
@@ -33,15 +34,15 @@ view Postscript(letter: Letter, place: Place, accused: Place?) {
   live is_forged = accused is not none and place == letter.forged
   live is_cleared = accused == place and place != letter.forged
 
-  <label class="postscript" class.forged={@is_forged} class.cleared={@is_cleared}>
-    <input
-      type="radio"
-      name="suspect"
-      aria-label="No. {place + 1}: {transcript(letter.postscripts[place])}"
-      checked={(accused else play.suspect) == place}
-      on.change={play.mark_suspect(place)}
-    />
-    <span class="numeral" aria-hidden="true">{place + 1}</span>
+  <Suspect
+    class="postscript"
+    class.forged={@is_forged}
+    class.cleared={@is_cleared}
+    place={place}
+    group="suspect"
+    spoken="No. {place + 1}: {transcript(letter.postscripts[place])}"
+  >
+    <Numeral place={place} aria-hidden="true"/>
     <span class="line">
       <Passage marks={letter.postscripts[place]} number={place} spotlight={spotlight_for(place)}/>
       if @is_forged {
@@ -50,7 +51,7 @@ view Postscript(letter: Letter, place: Place, accused: Place?) {
         <strong class="stamp">"Genuine"</strong>
       }
     </span>
-  </label>
+  </Suspect>
 }
 
 // Before an accusation the light falls on the habit being studied, and afterward on the
