@@ -47,38 +47,29 @@ h2 :global(svg) { color: var(--lamp) }
   margin: 0.3rem 0 0;
 }
 
-.habits button {
+.habit {
   --stock: var(--muted);
-  position: relative;
   flex: auto;
   width: auto;
   padding: 0.45rem 0.2rem;
-  border-radius: 0.3rem;
-  background: var(--stock);
   font-size: min(1rem, 3.9vw);
   line-height: 1.25;
   text-align: center;
 }
 
-.habits button:hover { --stock: var(--edge) }
-.habits .copied { color: var(--haze) }
+.habit:hover:not([aria-pressed="true"]) { --stock: var(--edge) }
+.habit.copied { color: var(--haze) }
 
-.habits button[aria-pressed="true"] {
-  --stock: #fff7dc;
+.habit[aria-pressed="true"] {
   box-shadow: 0 0 0 2px var(--lamp);
   color: #43392a;
 }
 
-.ribbon {
-  position: absolute;
+.habit :global(.ribbon) {
   top: -0.45rem;
   right: 0;
   padding: 0 0.3rem;
-  background: var(--red-ink);
-  color: white;
   font-size: 0.65rem;
-  letter-spacing: 0.06em;
-  rotate: 8deg;
 }
 
 .characters {

@@ -4,6 +4,7 @@ import widgets/dialog
 import ./accuse_bar { AccuseBar }
 import ./game { Game }
 import ./habit { Habit }
+import ./habit_button { HabitButton }
 import ./letter { Letter, Place, note_passage }
 import ./pane { Enlargement }
 import ./play
@@ -16,27 +17,20 @@ pub view Glass(game: Game, letter: Letter) {
       <h2 id="glass-title"><Icon name={icons.search}/>"Magnifying glass"</h2>
       <button class="link" on.click={play.close_glass()}>"Close"</button>
     </header>
+    // These aren't tabs, since pressing the one that the glass opened on has to pick its card too.
     <div class="habits" role="group" aria-label="Habit">
       for habit in Habit.all {
-        <HabitButton habit={habit} is_copied={game.learned.has(habit)}/>
+        <HabitButton
+          class="habit"
+          habit={habit}
+          is_copied={game.learned.has(habit)}
+          is_picked={play.habit == habit}
+          on.click={play.look_at(habit)}
+        />
       }
     </div>
     <Comparison game={game} letter={letter}/>
   </dialog.Dialog>
-}
-
-// These aren't tabs, since pressing the one that the glass opened on has to pick its card too.
-view HabitButton(habit: Habit, is_copied: Bool) {
-  <button
-    class="plain stationery"
-    class.copied={is_copied}
-    aria-label={if is_copied { "{habit.title}, copied" } else { habit.title }}
-    aria-pressed={play.habit == habit}
-    on.click={play.look_at(habit)}
-  >
-    <span class="title">{habit.title}</span>
-    if is_copied { <span class="ribbon">"copied"</span> }
-  </button>
 }
 
 view Comparison(game: Game, letter: Letter) {

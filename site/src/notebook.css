@@ -4,46 +4,38 @@
   gap: 0.55rem;
 }
 
-.cards button {
+.habit {
   --faded: 0.42;
   --stock: #e9dfca;
-  position: relative;
   display: grid;
   justify-items: center;
   gap: 0;
   padding: 0.55rem 0 0.35rem;
-  border-radius: 0.3rem;
-  background: var(--stock);
   color: var(--ink);
   font-size: 0.82rem;
   transition: translate 150ms, background-color 150ms, box-shadow 150ms;
 }
 
-.cards button:hover { --stock: var(--paper) }
+.habit:hover:not([aria-pressed="true"], .copied) { --stock: var(--paper) }
 
-.cards button[aria-pressed="true"] {
-  --stock: #fff7dc;
+.habit[aria-pressed="true"] {
   box-shadow: 0 0 0 3px var(--lamp), 0 0 1.4rem #f2c57288;
   translate: 0 -2px;
 }
 
-.cards button.copied { --stock: #aaa6b6 }
+/* A copied card is gray even when it's picked. */
+.habit.copied { --stock: #aaa6b6 }
 
-.title {
+.habit :global(.title) {
   color: #43392a;
   font-size: 0.92rem;
 }
 
-.ribbon {
-  position: absolute;
+.habit :global(.ribbon) {
   top: 0.3rem;
   right: -0.2rem;
   padding: 0 0.4rem;
-  background: var(--red-ink);
-  color: white;
   font-size: 0.75rem;
-  letter-spacing: 0.06em;
-  rotate: 8deg;
 }
 
 .panel .hint {
@@ -66,7 +58,7 @@
     gap: 0.3rem;
   }
 
-  .cards button { font-size: min(12px, 1.9vw) }
-  .title { font-size: min(0.92rem, 3.2vw) }
-  .ribbon { top: -0.4rem; font-size: 0.65rem }
+  .habit { font-size: min(12px, 1.9vw) }
+  .habit :global(.title) { font-size: min(0.92rem, 3.2vw) }
+  .habit :global(.ribbon) { top: -0.4rem; font-size: 0.65rem }
 }

@@ -2,6 +2,7 @@
 import icons { Icon }
 import ./game { Game }
 import ./habit { Habit }
+import ./habit_button { HabitButton }
 import ./hand { Hand, Mark }
 import ./ink { Passage, Spotlight }
 import ./play
@@ -66,15 +67,13 @@ pub view Notebook(game: Game, writer: Hand) {
 view Card(habit: Habit, writer: Hand, is_copied: Bool) {
   live sample = sample_word(habit).bytes.map(character => Mark { character, form: writer.usual })
 
-  <button
-    class="plain stationery"
-    class.copied={is_copied}
-    aria-label={if is_copied { "{habit.title}, copied" } else { habit.title }}
-    aria-pressed={play.studied == habit}
+  <HabitButton
+    class="habit"
+    habit={habit}
+    is_copied={is_copied}
+    is_picked={play.studied == habit}
     on.click={play.look_at(if play.studied == habit { none } else { habit })}
   >
     <Passage marks={@sample} spotlight={Spotlight.on(habit)}/>
-    <span class="title">{habit.title}</span>
-    if is_copied { <span class="ribbon">"copied"</span> }
-  </button>
+  </HabitButton>
 }
