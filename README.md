@@ -92,7 +92,7 @@ which brings up the Accuse bar, since on a phone that comes up under the finger.
 ## The browser's color settings
 
 - With automatic dark mode, the page looks as it does without it. Chromium lets a page opt out only
-  if the device prefers dark. Otherwise site/darkened.css paints the same colors in other ways, and
+  if the device prefers dark. Otherwise site/color_settings.css paints the same colors in other ways, and
   a few hairline borders differ in shade.
 - With forced colors, as in Windows' contrast themes, whatever has ink on it keeps its own colors: the
   paper, the cards, the panes and the light table. The rest follows the theme, and the glass hides
@@ -242,7 +242,7 @@ for the blur: that it hides its own word's strokes, and no other word.
 ## The code
 
 It's all in site/src, with each file's tests and styles beside it. Give any new pale surface the class
-`stationery` (site/style.css), so that it keeps its colors under the browser's color settings.
+`stationery` (site/color_settings.css), so that it keeps its colors under the browser's color settings.
 
 | Part | Files |
 |-|-|

@@ -1,5 +1,5 @@
 @import "stet/look";
-@import "./darkened.css";
+@import "./color_settings.css";
 
 @palette { color: #e9b45f }
 
@@ -23,6 +23,7 @@
   --ink: #1d2a5c;
   --red-ink: #bd1f33;
   --green-ink: #14724f;
+  --tracing-paper: #ffffff9c;
   --tracing-pencil: #e8690b;
 }
 
@@ -80,9 +81,6 @@ body {
   line-height: 1.35;
 }
 
-/* Anything pale that's written on. Its face is all the color of its --stock, unless it's shaded. */
-.stationery { --face: linear-gradient(var(--stock), var(--stock)) }
-
 .paper {
   /* The two faint bands are where the paper was folded in three. */
   --folds: linear-gradient(
@@ -94,8 +92,6 @@ body {
   container-type: inline-size;
   border-radius: 3px;
   color: var(--ink);
-  color-scheme: only light;
-  background: var(--folds), var(--face) var(--paper);
   box-shadow: 0 1.5rem 3rem -1rem #000a;
 }
 
@@ -113,21 +109,6 @@ body {
 .note .paragraph:last-child {
   justify-content: end;
   padding-right: 3em;
-}
-
-/* A contrast theme would recolor stationery and not its ink, so both keep their own colors. */
-@media (forced-colors: active) {
-  .stationery { forced-color-adjust: none }
-
-  /* Its rings lie on the theme's background, so they take the theme's colors. */
-  .stationery:is([aria-pressed="true"], :has(> :checked)) {
-    box-shadow: 0 0 0 4px Highlight !important;
-  }
-
-  main .stationery:is(:focus-visible, :has(> :focus-visible)) {
-    outline: 2px solid CanvasText;
-    outline-offset: 5px;
-  }
 }
 
 @media (prefers-reduced-motion: reduce) {

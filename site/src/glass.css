@@ -1,5 +1,7 @@
 /* The glass has a brass rim. It takes the window's height, and the panes share what's left of it. */
 .glass {
+  /* color_settings.css paints this and the rim. */
+  --lining: radial-gradient(farthest-corner at 50% 0, #3a2d50, var(--panel) 70%);
   display: grid;
   grid-template: auto auto auto 1fr / minmax(0, 1fr);
   gap: 0.6rem;
@@ -9,12 +11,8 @@
   max-height: none;
   margin: auto;
   padding: 0.9rem 1.25rem 1.1rem;
-  /* The rim is the background showing through, since a browser that darkens sites dims a border. */
-  border: 3px solid transparent;
+  border-width: 3px;
   border-radius: 1.4rem;
-  background:
-    radial-gradient(farthest-corner at 50% 0, #3a2d50, var(--panel) 70%) padding-box,
-    var(--brass);
   box-shadow: 0 0 0 1px #5d431c, inset 0 0 0 1px #f7dfa655, 0 1.5rem 4rem #000c;
   color: var(--moonlight);
 }
@@ -116,7 +114,6 @@ fieldset {
   gap: 0;
   margin: 0;
   border-radius: 0.7rem;
-  background: var(--face);
   color: var(--pencil);
   font-size: 1rem;
   font-weight: 400;
@@ -160,7 +157,6 @@ fieldset {
 
 .trace:enabled {
   --stock: #f3f0e8;
-  background: var(--stock);
   color: #8f3d00;
 }
 

@@ -2,7 +2,6 @@
 button {
   position: relative;
   border-radius: 0.3rem;
-  background: var(--stock);
 }
 
 button[aria-pressed="true"] { --stock: #fff7dc }

@@ -26,10 +26,6 @@ path {
 .faded .ink { stroke-opacity: var(--faded, 0.33) }
 .lit { stroke-width: 2.1 }
 
-@media (forced-colors: active) {
-  .faded .ink { stroke-opacity: 0.7 }
-}
-
 /* The ink has run into a wash. It only tints what it lies over, so it hides no other word. */
 .smudged {
   filter: blur(0.34em) saturate(2) brightness(1.7);

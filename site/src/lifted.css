@@ -21,10 +21,6 @@
 
 .whole { stroke-opacity: calc(var(--opacity) * 0.3) }
 
-@media (forced-colors: active) {
-  .whole { stroke-opacity: calc(var(--opacity) * 0.5) }
-}
-
 .telling {
   stroke-opacity: var(--opacity);
   stroke-width: calc(var(--nib) * 1.25);

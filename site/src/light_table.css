@@ -5,7 +5,6 @@
   pointer-events: none;
   padding-bottom: 0.5rem;
   border-radius: 0.6rem;
-  background: var(--face);
   box-shadow: 0 0 2.2rem #f2c5722e;
   color: var(--pencil);
 }

@@ -14,13 +14,14 @@ svg {
   color: var(--ink);
 }
 
-/* A sheet of tracing paper, a little askew, with Silas's characters on it in orange pencil. */
+/*
+ * A sheet of tracing paper, a little askew, with Silas's characters on it in orange pencil.
+ * color_settings.css paints the sheet.
+ */
 .traced::before {
   content: "";
   position: absolute;
   inset: 0.25rem 0.2rem 0.4rem;
-  /* Unlike a background, this stays white in a browser that darkens every site. */
-  border-image: linear-gradient(#ffffff9c, #ffffff9c) 0 fill;
   box-shadow: 0 1px 3px #6b4a1455;
   rotate: -0.8deg;
   animation: lay 300ms ease-out;

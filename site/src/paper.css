@@ -48,10 +48,6 @@ fieldset {
 .postscript:has(:global(:enabled:checked)) { background: #edb94352 }
 .postscript:has(:global(:focus-visible)) { outline: 2px solid var(--pencil) }
 
-@media (forced-colors: active) {
-  .postscript:has(:global(:enabled:checked)) { box-shadow: inset 0 0 0 2px var(--red-ink) }
-}
-
 .forged { color: var(--red-ink) }
 .cleared { --mark: var(--green-ink); color: var(--green-ink) }
 

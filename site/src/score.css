@@ -27,10 +27,6 @@
 .lost { color: #8b88a8 }
 .lost :global(svg) { fill: none }
 
-@media (forced-colors: active) {
-  .sheets:not(.lost) :global(svg) { color: inherit }
-}
-
 @media (max-width: 24rem) {
   .score { gap: 0.4rem }
   .noun { display: none }
