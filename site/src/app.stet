@@ -9,8 +9,9 @@ import ./practice { Practice }
 import ./score { Score }
 import ./verdict { Verdict }
 
-// No move is made without asking whether it's the second half of a double click.
+// No move is begun or saved without asking whether it's the second half of a double click.
 claim before play.make_move(_) { double_click.is_stray returned false }
+claim before play.save_move(_) { double_click.is_stray returned false }
 
 view Page() {
   <main

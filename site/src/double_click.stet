@@ -1,6 +1,7 @@
 // The second half of a slow double click lands on whatever the first half brought up. The page
 // can't know what was meant, so a click that repeats such an opening click makes no move.
 import browser
+import ./play { Move }
 
 const pause_ms = 1000.0
 const reach = 10.0
@@ -18,6 +19,30 @@ fn Click.repeats(self, first: Click) -> Bool {
 var latest: Click? = none
 var openers: List<Click> = []
 
+// Every move is asked for here, as app.stet claims.
+pub fn try_move(move: Move) {
+  if not is_stray() { play.make_move(move) }
+}
+
+fn is_stray() -> Bool {
+  click = @latest else return false
+  @openers.any(first => click.repeats(first))
+}
+
+// A click brings something up if it leads to another screen, opens or closes a dialog, or raises
+// the paper's Accuse bar. On a small screen that comes over the line that was clicked, but it's out
+// of reach while the glass is open.
+live current_screen = (play.current.seed, play.current.round(), play.current.stage)
+live is_bar_in_reach = play.is_bar_up and not play.is_glass_open
+
+task note_each_opening {
+  restart on @current_screen, play.is_glass_open, play.is_choosing_neighbor, @is_bar_in_reach
+
+  click = @latest else return
+  @openers.retain(first => click.is_soon_after(first))
+  @openers.push(click)
+}
+
 // A tap's click is moved onto the nearest button, so only its release says where the finger was.
 pub fn note_release(event: PointerEvent) {
   // A page that's been pinched larger may pan under a finger that hasn't moved.
@@ -32,16 +57,4 @@ pub fn note_release(event: PointerEvent) {
 // A key's click has a count of 0. This hears it before the control does.
 pub fn listen_for_keys() {
   browser.window.on_click(event => if event.detail == 0 { @latest = none }, capture: true)
-}
-
-// Notes that something new has come up, which may be under the pointer.
-pub fn note_opening() {
-  click = @latest else return
-  @openers.retain(first => click.is_soon_after(first))
-  @openers.push(click)
-}
-
-pub fn is_stray() -> Bool {
-  click = @latest else return false
-  @openers.any(first => click.repeats(first))
 }

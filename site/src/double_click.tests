@@ -2,7 +2,10 @@ import test_tabs { BoundingBox, BrowserTab, css, open_blank_tab, wait }
 import ./game { Game }
 import ./habit { Habit }
 import ./helpers/clicks { choose_habit, open_game, pane_of, postscript, switch_to }
-import ./helpers/games { accused_at, accused_rightly, accused_wrongly, after_lessons, after_miss, at_practice, rain_after_misses, stocking_game }
+import ./helpers/games {
+  accused_at, accused_rightly, accused_wrongly, after_lessons, after_miss, at_practice,
+  rain_after_misses, stocking_game,
+}
 import ./helpers/readings { saved_game }
 
 with test_tabs

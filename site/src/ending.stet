@@ -35,7 +35,7 @@ pub view Ending(game: Game) {
       }
     </p>
     <p>"There’s always another neighbor. Who’s next?"</p>
-    <Neighbors on.start={}/>
+    <Neighbors/>
   </section>
   <article class="desk" aria-label="The last letter">
     <div class="paper stationery">

@@ -1,4 +1,4 @@
-import test_tabs { css }
+import test_tabs { css, open_tab }
 import ./habit { Habit }
 import ./helpers/clicks { accuse, open_game, open_save, postscript }
 import ./helpers/games { after_lessons, after_miss, finch_game, innocent_place, letter_of }
@@ -92,4 +92,11 @@ test "New game can be canceled, and otherwise drops the marked line with the gam
   tab.click("Play against Mrs. Pruitt")
   expect tab.is_visible("0 of 6 habits exposed") and tab.is_disabled("Accuse")
   expect not tab.is_visible("Cancel")
+}
+
+test "the New game dialog stays open while another tab makes a move" {
+  (tab, other) = (open_game(finch_game), open_tab("/"))
+  tab.click("New game")
+  accuse(other, 0)
+  expect tab.is_visible("Cancel") and tab.has_text(css("main"), "Silas wrote no. 1.")
 }

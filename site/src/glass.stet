@@ -2,6 +2,7 @@
 import icons { Icon }
 import widgets/dialog
 import ./accuse_bar { AccuseBar }
+import ./double_click { try_move }
 import ./game { Game }
 import ./habit { Habit }
 import ./habit_button { HabitButton }
@@ -43,7 +44,7 @@ view Comparison(game: Game, letter: Letter) {
       </button>
     }
   </div>
-  <form on.submit={play.accuse()}>
+  <form on.submit={try_move(:accuse)}>
     <fieldset aria-label="Panes">
       <div class="pane stationery of-note">
         <span class="caption">"Silas’s note"</span>
@@ -77,7 +78,7 @@ view TracingPaper(game: Game) {
     class.stationery={@hindrance is none}
     disabled={@hindrance is not none}
     on.click={
-      play.trace_habit()
+      try_move(:trace)
       if play.is_glass_open { Window.focus("sheets-left") }
     }
   >

@@ -1,6 +1,6 @@
 // Choosing a neighbor, which starts a game with new hands.
 import widgets/dialog
-import ./double_click
+import ./double_click { try_move }
 import ./play
 import ./rivals { Neighbor }
 
@@ -10,13 +10,13 @@ table description(neighbor: Neighbor) -> Str {
   :vesper => "Hard. Has two paintings in the Louvre, under other names."
 }
 
-pub view Neighbors(on.start) {
+pub view Neighbors() {
   <div class="neighbors">
     for neighbor in Neighbor.all {
       <button
         aria-label="Play against {neighbor.called}"
         aria-describedby="about-{neighbor.name}"
-        on.click={if play.start(neighbor) { on.start() }}
+        on.click={try_move(:start(neighbor))}
       >
         <strong>{neighbor.called}</strong>
         <small id="about-{neighbor.name}">{description(neighbor)}</small>
@@ -26,21 +26,13 @@ pub view Neighbors(on.start) {
 }
 
 pub view NewGameButton() {
-  var is_choosing = false
-
-  task note_each_opening {
-    restart on @is_choosing
-
-    double_click.note_opening()
-  }
-
-  <button class="link" on.click={@is_choosing = true}>"New game"</button>
-  if @is_choosing {
-    <dialog.Dialog aria-label="New game" on.close={@is_choosing = false}>
+  <button class="link" on.click={play.open_new_game()}>"New game"</button>
+  if play.is_choosing_neighbor {
+    <dialog.Dialog aria-label="New game" on.close={play.close_new_game()}>
       <h2>"Who’s meddling this time?"</h2>
       <p>"Silas gets a new hand too, and the game that you’re in is put away for good."</p>
-      <Neighbors on.start={@is_choosing = false}/>
-      <footer><button autofocus on.click={@is_choosing = false}>"Cancel"</button></footer>
+      <Neighbors/>
+      <footer><button autofocus on.click={play.close_new_game()}>"Cancel"</button></footer>
     </dialog.Dialog>
   }
 }

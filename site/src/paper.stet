@@ -1,5 +1,6 @@
 // The paper that the letter is written on, where the player marks a suspect and accuses it.
 import ./accuse_bar { AccuseBar }
+import ./double_click { try_move }
 import ./hand { Hand, transcript }
 import ./ink { Passage, Spotlight }
 import ./letter { Letter, Place, note_passage }
@@ -9,11 +10,15 @@ import ./suspect { Numeral, Suspect }
 import ./wording { postscript_count }
 
 pub view Paper(letter: Letter, accused: Place?) {
-  <form class="desk" on.submit={play.accuse()}>
+  <form class="desk" on.submit={try_move(:accuse)}>
     <article class="paper stationery" aria-label="The letter">
       <div class="writing" class.judged={accused is not none} style.--fit={fit(letter.writer)}>
         <div class="note">
-          <Passage marks={letter.note} number={note_passage} spotlight={spotlight_for(note_passage)}/>
+          <Passage
+            marks={letter.note}
+            number={note_passage}
+            spotlight={spotlight_for(note_passage)}
+          />
         </div>
         <fieldset disabled={accused is not none} aria-label="Postscripts">
           for place in 0..postscript_count {
@@ -22,7 +27,7 @@ pub view Paper(letter: Letter, accused: Place?) {
         </fieldset>
       </div>
     </article>
-    if accused is none { <AccuseBar class="bar" class.ready={play.suspect is not none}/> }
+    if accused is none { <AccuseBar class="bar" class.ready={play.is_bar_up}/> }
   </form>
 }
 

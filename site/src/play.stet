@@ -1,6 +1,5 @@
 // The game in progress. It's saved at every move, so a reload can't take an accusation back.
 import storage
-import ./double_click
 import ./evidence
 import ./game { Game }
 import ./habit { Habit }
@@ -35,8 +34,10 @@ data Focus {
 
 var focus = Focus {}
 
-// The postscript that the player has marked, but not yet accused.
+// The postscript that the player has marked, but not yet accused. It brings up the paper's Accuse
+// bar.
 pub live suspect = @focus.suspect
+pub live is_bar_up = @suspect is not none
 
 // The habit that the player has picked out to study, if any.
 pub live studied = @focus.habit
@@ -81,55 +82,55 @@ pub fn look_at(chosen: Habit?) {
 pub fn stack_character(chosen: u8) { @focus.stacked_character = chosen }
 pub fn examine(place: Place) { @focus.is_on_accused = place == @accused }
 
-// A mark brings up the Accuse bar, which on a small screen comes over the line that was clicked.
-live is_bar_up = @suspect is not none and not @is_glass_open
+// This isn't part of the focus, since the New game dialog stays open through another tab's moves.
+pub var is_choosing_neighbor = false
 
-task note_each_opening {
-  restart on @current.seed, @current.round(), @current.stage, @is_glass_open, @is_bar_up
+pub fn open_new_game() { @is_choosing_neighbor = true }
+pub fn close_new_game() { @is_choosing_neighbor = false }
 
-  double_click.note_opening()
+// What a player can do that changes the game. A view asks for one by `double_click.try_move`.
+pub type Move = accuse | trace | teach(Habit) | move_on | start(Neighbor)
+
+pub fn make_move(move: Move) {
+  match move {
+    :accuse => accuse_suspect()
+    :trace => trace_habit()
+    :teach(named) => save_move(game => game.teach(named))
+    :move_on => move_on()
+    :start(neighbor) => start(neighbor)
+  }
 }
 
 // A tab that was frozen may have missed another tab's moves. A move that was meant for what it
 // still shows is then dropped, and the tab catches up.
-fn make_move(move: pure fn(edit Game)) {
+fn save_move(move: pure fn(edit Game)) {
   shown = copy @current
   @saved.change(game => if game == shown { move(edit game) })
 }
 
-pub fn accuse() {
-  if double_click.is_stray() { return }
+fn accuse_suspect() {
   place = @suspect else return
   close_glass()
 
   // The light table opens on the habit being studied, but a copied one would expose nothing.
   if @studied is some(studied) and @current.learned.has(studied) { look_at(none) }
-  make_move(game => game.accuse(place))
+  save_move(game => game.accuse(place))
 }
 
-pub fn trace_habit() {
-  if double_click.is_stray() { return }
+fn trace_habit() {
   chosen = @habit
-  make_move(game => game.trace(chosen))
+  save_move(game => game.trace(chosen))
 }
 
-pub fn teach(named: Habit) {
-  if double_click.is_stray() { return }
-  make_move(game => game.teach(named))
-}
-
-pub fn move_on() {
-  if double_click.is_stray() { return }
-  make_move(game => game.move_on())
+fn move_on() {
+  save_move(game => game.move_on())
   @focus = Focus {}
 }
 
-// Returns false if the click was a stray one.
-pub fn start(neighbor: Neighbor) -> Bool {
-  if double_click.is_stray() { return false }
+fn start(neighbor: Neighbor) {
   fresh = Game(fresh_seed(), neighbor)
-  make_move(game => game = copy fresh)
+  save_move(game => game = copy fresh)
   @focus = Focus {}
   Window.focus("headline")
-  true
+  close_new_game()
 }

@@ -1,7 +1,10 @@
 import json
 import test_tabs { BrowserTab, css, open_tab }
-import ./helpers/clicks { open_game, open_save, postscript, switch_to }
-import ./helpers/games { accused_at, accused_rightly, accused_wrongly, after_lessons, after_miss, at_practice, innocent_place, letter_of, skylight_game }
+import ./helpers/clicks { accuse, open_game, open_save, postscript, switch_to }
+import ./helpers/games {
+  accused_at, accused_rightly, accused_wrongly, after_lessons, after_miss, at_practice,
+  innocent_place, letter_of, skylight_game,
+}
 import ./helpers/readings { hearts, saved_game }
 
 with test_tabs
@@ -40,7 +43,7 @@ test "each first visit and each new game has a seed of its own, so the picks can
   var seeds = Set<Int>()
   for browser in ["one", "another"] {
     tab = open_tab("/", browser: browser)
-    clicks.accuse(tab, 0)
+    accuse(tab, 0)
     seeds.add(saved_game(tab).seed)
     for neighbor in Neighbor.all {
       tab.click("New game")
@@ -140,7 +143,7 @@ test "from a first visit on, a reload or a second tab shows the game that's on t
   expect_kept(tab)
   for is_right in [true, false] {
     game = saved_game(tab)
-    clicks.accuse(tab, if is_right { letter_of(game).forged } else { innocent_place(game) })
+    accuse(tab, if is_right { letter_of(game).forged } else { innocent_place(game) })
     expect_kept(tab)
     if is_right {
       tab.click("“It was the slant!”")

@@ -1,9 +1,9 @@
 // The forger's night of practice, which comes between one letter and the next.
+import ./double_click { try_move }
 import ./drill { Drill }
 import ./game { Game }
 import ./habit { Habit }
 import ./ink { Passage }
-import ./play
 
 const hours: List<Text> = ["Nine o’clock", "Midnight", "Three o’clock", "Dawn"]
 
@@ -25,7 +25,7 @@ pub view Practice(game: Game, habit: Habit) {
         "{game.unlearned().map(each => each.name).join(", ")}."
       }
     </p>
-    <button class="primary" on.click={play.move_on()}>
+    <button class="primary" on.click={try_move(:move_on)}>
       if @left == 0 { "See how it ends" } else { "Next letter" }
     </button>
   </section>

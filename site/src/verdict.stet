@@ -1,5 +1,6 @@
 // What an accusation came to, the evidence for it, and the way on from it.
 import widgets/tabs
+import ./double_click { try_move }
 import ./game { Game }
 import ./habit { Habit }
 import ./letter { Letter, Place }
@@ -38,13 +39,13 @@ pub view Verdict(game: Game, letter: Letter, accused: Place) {
     </tabs.Tabs>
     <tabs.Panel id="habits"><Evidence letter={letter} accused={accused}/></tabs.Panel>
     if game.can_teach(play.habit) {
-      <button class="primary" on.click={play.teach(play.habit)}>
+      <button class="primary" on.click={try_move(:teach(play.habit))}>
         "“It was the {play.habit.name}!”"
       </button>
     } else if game.is_caught() {
       <button disabled>"Already copied. Name another habit."</button>
     } else {
-      <button class="primary" on.click={play.move_on()}>
+      <button class="primary" on.click={try_move(:move_on)}>
         if game.hearts() == 0 { "See how it ends" } else { "Next letter" }
       </button>
     }
