@@ -8,6 +8,9 @@ import ./rain { Shower, rainy_letters }
 import ./rivals { Neighbor, Rivals }
 import ./wording { postscript_count }
 
+// These are parts of this module, so they alone share Game's private fields.
+part game/moves, game/seed, game/weather, game/proofs
+
 pub const heart_count = 3
 pub const sheet_count = 2
 
@@ -124,232 +127,8 @@ pub fn Game.is_caught(self) -> Bool {
   @stage == :accused(@forged())
 }
 
-// Each kind of choice draws on its own stream of numbers, so that none says anything of another.
-table Choice | stream: Int {
-  hands      | 100
-  forgery    | 200
-  penmanship | 300
-  rain       | 400
-}
-
-pub proof fn streams_are_not_shared(game: Game, other: Game, one: Choice, another: Choice) {
-  require one != another
-
-  claim one.stream + game.round() != another.stream + other.round()
-}
-
-pub fn Game.rivals(self) -> Rivals {
-  claim never panics
-
-  var rng = random.stream(@seed, Choice.hands.stream)
-  Rivals(@neighbor, edit rng)
-}
-
-fn Game.forged(self) -> Place {
-  var rng = random.stream(@seed, Choice.forgery.stream + @round())
-  rng.below(postscript_count)
-}
-
-// Neither the neighbor nor the way that the earlier letters went has any say in the pick.
-pub proof fn pick_follows_seed_and_round(one: Game, other: Game) {
-  require one.seed == other.seed and one.round() == other.round()
-
-  claim one.forged() == other.forged()
-}
-
-// Whether a rainy letter is on the table.
-pub fn Game.is_raining(self) -> Bool {
-  claim result == (@stage is :reading | :accused(_) and @round() + 1 is 3 | 5 | 7)
-
-  @stage is :reading | :accused(_) and rainy_letters.has(@round() + 1)
-}
-
-fn Game.shower(self) -> Shower {
-  var rng = random.stream(@seed, Choice.rain.stream + @round())
-  Shower(wording.deal(@seed, @round()), edit rng)
-}
-
-// The letter as it left the pen, before any rain.
-fn Game.dry_letter(self) -> Letter {
-  proved require @stage is :reading | :accused(_)
-
-  var rng = random.stream(@seed, Choice.penmanship.stream + @round())
-  Letter(wording.deal(@seed, @round()), @rivals(), @learned, @forged(), edit rng)
-}
-
-// The letter that's on the table, if there is one.
-pub fn Game.letter(self) -> Letter? {
-  claim (result is not none) == (@stage is :reading | :accused(_))
-  claim if result is some(letter) {
-    letter.forged == @forged() and letter.writer == @rivals().writer
-  }
-
-  claim if result is some(letter) { letter.says(wording.deal(@seed, @round())) }
-
-  // The forger imitates every habit that they've been told of, and no other.
-  claim if result is some(letter) {
-    every habit: Habit {
-      forgery = letter.postscripts[letter.forged]
-      if @learned.has(habit) {
-        imitates(forgery, habit, letter.writer)
-      } else {
-        betrays(forgery, habit, letter.writer)
-      }
-    }
-  }
-
-  // Each habit of the forgery is the neighbor's own until it's been learned.
-  claim if result is some(letter) {
-    every habit: Habit {
-      @learned.has(habit) or imitates(letter.postscripts[letter.forged], habit, @rivals().neighbor)
-    }
-  }
-
-  // Rain smudges two long words of a rainy letter, and changes nothing else.
-  claim if result is some(letter) {
-    if @is_raining() {
-      letter.is_rained_on(@dry_letter(), @shower())
-        and @shower().hits_two_words(wording.deal(@seed, @round()))
-    } else {
-      letter == @dry_letter() and letter.is_dry()
-    }
-  }
-
-  if @stage is :practicing(_) | :ended { return none }
-  if not @is_raining() { return @dry_letter() }
-  @dry_letter().rained_on(wording.deal(@seed, @round()), @shower())
-}
-
-// A letter's smudges never move. No move, no neighbor and no lesson has any say in them.
-pub proof fn smudges_follow_seed_and_round(one: Game, other: Game, passage: Int, index: Int) {
-  require one.seed == other.seed and one.round() == other.round() and 0 <= passage <= 5
-
-  claim if one.letter() is some(first) and other.letter() is some(second) {
-    first.passage(passage).get(index)?.is_smudged == second.passage(passage).get(index)?.is_smudged
-  }
-
-  first = one.letter() else return
-  second = other.letter() else return
-  prove one.is_raining() == other.is_raining()
-  prove first.passage(passage).size == second.passage(passage).size
-  if not (0 <= index < first.passage(passage).size) { return }
-  if one.is_raining() {
-    smudges_lie_under_shower(first, one.dry_letter(), one.shower(), passage, index)
-    smudges_lie_under_shower(second, other.dry_letter(), other.shower(), passage, index)
-  } else {
-    prove not first.passage(passage)[index].is_smudged
-    prove not second.passage(passage)[index].is_smudged
-  }
-}
-
 pub fn Game.sheets_left(self) -> Int {
   claim result == 2 - @sheets_used
 
   sheet_count - @sheets_used
-}
-
-pub table Hindrance | reason: Str {
-  traced            | "Already traced"
-  copied            | "Already copied"
-  no_sheets         | "No sheets left"
-}
-
-// The first reason that this habit can't be traced, if there is one.
-pub fn Game.hindrance(self, habit: Habit) -> Hindrance? {
-  claim (result == :traced) == @traced.has(habit)
-  claim (result == :copied) == @learned.has(habit)
-  claim (result is none)
-    == (not @traced.has(habit) and not @learned.has(habit) and @sheets_used < 2)
-
-  if @traced.has(habit) { return :traced }
-  if @learned.has(habit) { return :copied }
-  if @sheets_left() == 0 { return :no_sheets }
-  none
-}
-
-// Spends a sheet on a habit of the letter that's being read.
-pub fn Game.trace(edit self, habit: Habit) {
-  claim if old @stage is :reading and old @hindrance(habit) is none {
-    @traced == old @traced + [habit] and @sheets_used == old @sheets_used + 1
-  } else {
-    self == old self
-  }
-
-  // It changes nothing else that's at stake.
-  claim @letter() == old @letter() and @hearts() == old @hearts()
-  claim @learned == old @learned and @stage == old @stage and @misses == old @misses
-
-  if @stage is not :reading or @hindrance(habit) is not none { return }
-  @sheets_used += 1
-  @traced.push(habit)
-}
-
-// Nor does it tell later. Every letter is the same whether or not any tracing paper was used.
-pub proof fn letters_ignore_tracing(one: Game, other: Game) {
-  require one.seed == other.seed and one.neighbor == other.neighbor
-  require one.learned == other.learned and one.misses == other.misses and one.stage == other.stage
-
-  claim one.letter() == other.letter() and one.hearts() == other.hearts()
-}
-
-// A letter allows one accusation, which can't be taken back.
-pub fn Game.accuse(edit self, place: Place) {
-  claim if old @stage is :reading {
-    self == Game { ..old self, stage: :accused(place), traced: [] }
-  } else {
-    self == old self
-  }
-
-  // It costs one heart if it's wrong, and nothing if it's right.
-  claim if old @letter() is some(letter) and old @stage is :reading {
-    @is_caught() == (place == letter.forged)
-      and @hearts() == old @hearts() - (if place == letter.forged { 0 } else { 1 })
-  }
-
-  // The letter isn't changed behind the player's back.
-  claim @letter() == old @letter()
-
-  if @stage is not :reading { return }
-  @stage = :accused(place)
-  @traced.clear()
-}
-
-pub fn Game.can_teach(self, habit: Habit) -> Bool { @is_caught() and not @learned.has(habit) }
-
-// The player says which habit gave the forger away, and the forger learns it.
-pub fn Game.teach(edit self, habit: Habit) {
-  claim if old @stage == :accused(old @forged()) and not old @learned.has(habit) {
-    @learned == old @learned + [habit] and @stage == :practicing(habit) and @misses == old @misses
-  } else {
-    self == old self
-  }
-
-  claim @hearts() == old @hearts() and @sheets_used == old @sheets_used
-
-  if not @can_teach(habit) { return }
-  @learned.push(habit)
-  @stage = :practicing(habit)
-}
-
-// Goes on from a wrong accusation or from a lesson, to the next letter or the ending.
-pub fn Game.move_on(edit self) {
-  claim @learned == old @learned and @sheets_used == old @sheets_used
-
-  // It costs nothing beyond the heart that a wrong accusation has already cost.
-  claim @hearts() == old @hearts()
-
-  // A letter can't be skipped, and nor can a lesson.
-  claim if old @stage is :reading or old @is_caught() {
-    self == old self
-  } else {
-    @stage == if @is_won() or @hearts() == 0 { :ended } else { :reading }
-  }
-
-  match @stage {
-    :accused(_) if not @is_caught() => @misses += 1
-    :practicing(_) => {}
-    else => return
-  }
-
-  @stage = if is_every_habit(@learned) or @misses == heart_count { :ended } else { :reading }
 }
