@@ -1,7 +1,9 @@
 import test_tabs { BrowserTab, css }
 import ./habit { Habit }
 import ./helpers/clicks { accuse, open_game }
-import ./helpers/games { after_lessons, after_miss, finch_game, innocent_place, letter_of, stocking_game }
+import ./helpers/games {
+  after_lessons, after_miss, finch_game, innocent_place, letter_of, stocking_game,
+}
 
 test "the courtyard follows the game" with test_tabs {
   tab = open_game(finch_game)

@@ -3,17 +3,17 @@
 // A page is described by selectors, each of which has to match just one element.
 import test_tabs { BrowserTab, css }
 import ./curve { nib_transform }
+import ./evidence { Clipping }
 import ./game { Game }
 import ./habit { Habit }
 import ./hand { Mark, transcript }
-import ./evidence { Clipping }
 import ./helpers/clicks { choose_character, open_game, pane_of, postscript, switch_to }
 import ./helpers/games { after_lessons, after_miss, letter_of }
+import ./lens
 import ./letter { Letter, note_passage }
 import ./pile { Frame, Specimen }
 import ./rivals { Neighbor }
 import ./script
-import ./lens
 
 with test_tabs
 

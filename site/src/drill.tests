@@ -1,5 +1,5 @@
-import ./rivals { Neighbor }
 import ./helpers/games { at_practice }
+import ./rivals { Neighbor }
 
 test "practice takes one habit from the forger's range to Silas's, and leaves the rest" (
   seed: Int,

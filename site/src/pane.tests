@@ -1,12 +1,12 @@
 import test_tabs { BrowserTab, BoundingBox, css }
 import ./curve { Curve, Point }
+import ./evidence
 import ./habit { Form }
 import ./hand { Mark }
 import ./helpers/clicks { choose_character, choose_habit, open_glass, pane_of, trace_habit }
 import ./helpers/games { after_lessons, letter_of, stocking_game }
 import ./pen { Glyph, high_entry, low_entry }
 import ./wording { shared_characters }
-import ./evidence
 
 // This cuts the corners again and again, which isn't how the frame finds its points.
 fn point_on(curve: Curve, t: F64) -> Point {

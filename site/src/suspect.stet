@@ -17,6 +17,4 @@ pub view Suspect(place: Place, group: HtmlName, spoken: Str, children: view(), .
 }
 
 // This goes inside a Suspect, and is filled in when that's marked.
-pub view Numeral(place: Place, ...span) {
-  <span class="numeral" ...>{place + 1}</span>
-}
+pub view Numeral(place: Place, ...span) {<span class="numeral" ...>{place + 1}</span>}

@@ -1,7 +1,10 @@
 // Tracing paper, as a player meets it in the glass, in the save and in the endings.
 import test_tabs { BrowserTab, css, open_tab }
 import ./habit { Habit }
-import ./helpers/clicks { accuse, accuse_from_glass, choose_character, choose_habit, open_game, open_glass, open_save, pane_of, passage_of, switch_to, trace_habit }
+import ./helpers/clicks {
+  accuse, accuse_from_glass, choose_character, choose_habit, open_game, open_glass, open_save,
+  pane_of, passage_of, switch_to, trace_habit,
+}
 import ./helpers/games { after_lessons, after_miss, innocent_place, letter_of, stocking_game }
 import ./helpers/readings { drawn_in, glass_state, hearts, pane_counts, paths_of, sheets }
 

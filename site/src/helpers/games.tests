@@ -64,3 +64,22 @@ pub fn after_miss(start: Game) -> Game {
   game.move_on()
   game
 }
+
+// A call of one of a Game's moves.
+pub type GameMove = accuse(Place) | teach(Habit) | move_on | trace(Habit)
+
+pub fn every_move() -> List<GameMove> {
+  var moves: List<GameMove> = [:move_on]
+  for place in 0..5 { moves.push(:accuse(place)) }
+  for habit in Habit.all { moves.extend([:teach(habit), :trace(habit)]) }
+  moves
+}
+
+pub fn make(edit game: Game, move: GameMove) {
+  match move {
+    :accuse(place) => game.accuse(place)
+    :teach(habit) => game.teach(habit)
+    :move_on => game.move_on()
+    :trace(habit) => game.trace(habit)
+  }
+}
