@@ -1,7 +1,7 @@
 import test_tabs { BrowserTab, css, open_tab }
 import ./game { Game }
 import ./habit { Habit }
-import ./helpers/clicks { accuse, open_game, passage_of, postscript }
+import ./helpers/clicks { accuse, open_game, open_save, passage_of, postscript }
 import ./helpers/games { after_lessons, at_practice, letter_of, skylight_game, stocking_game }
 import ./helpers/readings { drawn_in, paths_of }
 
@@ -10,6 +10,17 @@ with test_tabs
 test "a first visit shows a note and five postscripts" {
   tab = open_tab("/")
   expect tab.count(css(".note .passage")) == 1 and tab.count(css(".postscript .passage")) == 5
+}
+
+test "the first letter in README.md goes as it says" {
+  tab = open_save(`{"seed":11,"neighbor":"pruitt"}`)
+  tab.click("Loops")
+  accuse(tab, 1)
+  expect tab.texts(css(".remark")) == ["No. 2 has fatter loops than Silas ever makes."]
+  tab.click("“It was the loops!”")
+  expect tab.texts(css("#headline")) == ["Mrs. Pruitt overheard you."]
+  tab.click("Next letter")
+  expect tab.texts(css(".copied .title")) == ["Loops"]
 }
 
 test "each passage is drawn from its own marks, and can be read aloud" {

@@ -65,12 +65,15 @@ test "a reload doesn't take back an accusation, even the first of a first visit"
   expect tab.screen() == before
 }
 
-test "a mark is dropped when another tab moves the game on" {
+test "a mark and a picked card are dropped when another tab moves the game on" {
   tab = open_game(skylight_game)
   other = open_tab("/")
   tab.click(postscript(2))
+  tab.click("Loops")
+  expect tab.count(css(".cards [aria-pressed=true]")) == 1
   accuse(other, 0)
   other.click("Next letter")
+  expect tab.count(css(".cards [aria-pressed=true]")) == 0
   expect tab.is_disabled("Accuse") and hearts(tab) == "2 of 3 hearts left"
 }
 
